@@ -1,0 +1,15 @@
+# Notes
+
+## Open questions
+- SPEC.md doesn't say whether edges have a direction. They don't here, since its three marks and its four-node paths only cover undirected graphs.
+- SPEC.md doesn't say what an edge from a node to itself means. It's refused, since the tree has no place for it and expanding would lose it.
+- "Any input order" is read both ways: the order of the edges, and the numbering of the nodes.
+
+## Rules that must always hold
+1. Expanding the tree gives back exactly my edges: none is lost, and none is made up.
+2. My set is rejected only with an outside node that's linked to one member and not to another, and it's accepted only if there's no such node.
+3. I get the same hierarchy whatever order my edges and nodes come in, apart from the order of siblings.
+4. The hierarchy is whole: its levels are exactly the modules of two or more nodes that cut across no other module.
+5. Each level's mark is true, and its small graph shows how its children really relate.
+6. Each irreducible level comes with four nodes that really form a path, with no shortcut.
+7. Nodes are listed as twins exactly when every other node treats them alike.

@@ -1,0 +1,2 @@
+# modular
+A Stet package that computes a graph's modular decomposition. SPEC.md describes it.
