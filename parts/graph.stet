@@ -1,0 +1,133 @@
+// Undirected graphs, and the ways to build one.
+
+part of modular
+
+// An undirected graph whose nodes are numbered from 0. Two graphs are equal if they have the same
+// nodes and the same edges.
+pub type Graph { rows: List<List<Int>> }
+  // Each node has a row of its neighbors, in ascending order.
+  claim every row in @rows { is_ascending(row) }
+  // An edge joins two different nodes, and is in both of their rows.
+  claim every a in 0..@rows.size {
+    every b in @rows[a] { 0 <= b < @rows.size and b != a and @rows[b].has(a) }
+  }
+
+Graph is Equal
+
+pub type Problem = no_such_node(Int) | linked_to_itself(Int)
+
+Problem is Shown {
+  fn text(self) -> Text {
+    match self {
+      :no_such_node(node) => "the graph has no node {node}"
+      :linked_to_itself(node) => "node {node} can't be linked to itself"
+    }
+  }
+}
+
+// Builds a graph with the nodes 0..node_count. An edge may be given either way round, and more than
+// once. One from a node to itself is refused, since a tree has no place for it and would lose it.
+pub fn Graph.from_edges(node_count: Size, edges: [(Int, Int)]) -> Graph fails Problem {
+  claim succeeds == every edge in edges { is_edge_among(node_count, edge.0, edge.1) }
+  claim if succeeds { result.node_count() == node_count }
+  claim if succeeds {
+    every a in 0..node_count {
+      every b in 0..node_count { result.has_edge(a, b) == lists_edge(edges, a, b) }
+    }
+  }
+
+  var rows = List.filled(node_count, List<Int>())
+  for at, (a, b) in edges {
+    invariant rows.size == node_count
+    invariant every edge in edges[..at] { is_edge_among(node_count, edge.0, edge.1) }
+    invariant every x in 0..node_count {
+      every y: Int { rows[x].has(y) == lists_edge(edges[..at], x, y) }
+    }
+
+    if not 0 <= a < node_count { fail :no_such_node(a) }
+    if not 0 <= b < node_count { fail :no_such_node(b) }
+    if a == b { fail :linked_to_itself(a) }
+    rows[a].push(b)
+    rows[b].push(a)
+  }
+
+  for node in 0..node_count {
+    invariant rows.size == node_count
+    invariant every x in 0..node { is_ascending(rows[x]) }
+    invariant every x in 0..node_count {
+      every y: Int { rows[x].has(y) == lists_edge(edges, x, y) }
+    }
+
+    sort_distinct(edit rows[node])
+  }
+
+  Graph { rows }
+}
+
+pub fn Graph.node_count(self) -> Size { @rows.size }
+
+pub fn Graph.edge_count(self) -> Int { @rows.sum(row => row.size) / 2 }
+
+// The nodes that are linked to this one, in ascending order.
+pub fn Graph.neighbors(self, node: Int) -> [Int] {
+  require 0 <= node < @node_count()
+
+  @rows[node]
+}
+
+pub fn Graph.are_linked(self, a: Int, b: Int) -> Bool {
+  require 0 <= a < @node_count(), 0 <= b < @node_count()
+  claim result == @has_edge(a, b)
+
+  row = @rows[a]
+  at = row.partition_point(neighbor => neighbor < b)
+  at < row.size and row[at] == b
+}
+
+// Each edge once, with its smaller node first, in ascending order.
+pub fn Graph.edges(self) -> List<(Int, Int)> {
+  claim every edge in result { edge.0 < edge.1 and @has_edge(edge.0, edge.1) }
+  claim every a in 0..@node_count() {
+    every b in a..@node_count() {
+      if @has_edge(a, b) { result.has((a, b)) }
+    }
+  }
+
+  var edges = List<(Int, Int)>()
+  for a, row in @rows {
+    for b in row {
+      if a < b { edges.push((a, b)) }
+    }
+  }
+
+  edges
+}
+
+fn sort_distinct(edit nodes: List<Int>) {
+  claim is_ascending(nodes)
+  claim every node: Int { nodes.has(node) == (old nodes).has(node) }
+
+  nodes.sort()
+  nodes.dedup()
+}
+
+// What the claims mean by an edge. It's false of numbers that aren't nodes.
+pub spec fn Graph.has_edge(self, a: Int, b: Int) -> Bool {
+  0 <= a < @rows.size and any neighbor in @rows[a] { neighbor == b }
+}
+
+pub spec fn is_edge_among(node_count: Int, a: Int, b: Int) -> Bool {
+  0 <= a < node_count and 0 <= b < node_count and a != b
+}
+
+pub spec fn lists_edge(edges: [(Int, Int)], a: Int, b: Int) -> Bool {
+  any edge in edges {
+    (edge.0 == a and edge.1 == b) or (edge.0 == b and edge.1 == a)
+  }
+}
+
+spec fn is_ascending(nodes: [Int]) -> Bool {
+  every j in 0..nodes.size {
+    every i in 0..j { nodes[i] < nodes[j] }
+  }
+}

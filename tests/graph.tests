@@ -1,0 +1,27 @@
+import modular { Graph }
+
+test "an edge may be given either way round, and more than once" {
+  graph = Graph.from_edges(4, [(2, 0), (0, 1), (0, 2), (2, 0)])
+  expect graph.node_count() == 4 and graph.edge_count() == 2
+  expect graph.edges() == [(0, 1), (0, 2)]
+  expect graph.neighbors(0) == [1, 2] and graph.neighbors(3).is_empty()
+  expect graph.are_linked(2, 0) and not graph.are_linked(1, 2) and not graph.are_linked(0, 0)
+  expect graph == Graph.from_edges(4, [(0, 1), (0, 2)])
+}
+
+test "a node with no edges is still part of the graph" {
+  expect Graph.from_edges(0, []).node_count() == 0
+  expect Graph.from_edges(2, [(0, 1)]) != Graph.from_edges(3, [(0, 1)])
+}
+
+test "an edge has to join two different nodes of the graph" {
+  expect Graph.from_edges(3, [(0, 1), (3, 1)]) fails :no_such_node(3)
+  expect Graph.from_edges(3, [(0, -1)]) fails :no_such_node(-1)
+  expect Graph.from_edges(0, [(0, 0)]) fails :no_such_node(0)
+  expect Graph.from_edges(3, [(1, 1)]) fails :linked_to_itself(1)
+}
+
+test "a problem names its node" {
+  expect "{modular.Problem.no_such_node(7)}" == "the graph has no node 7"
+  expect "{modular.Problem.linked_to_itself(2)}" == "node 2 can't be linked to itself"
+}
