@@ -4,4 +4,4 @@
 
 pub module
 
-part parts/graph
+part parts/graph, parts/splitter

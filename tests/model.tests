@@ -1,0 +1,41 @@
+// A slow, plain model for small graphs, written from the definitions. It uses none of the package's
+// code. A set of nodes is a number, with one bit for each member.
+
+pub data Model { node_count: Size, edges: List<(Int, Int)> }
+
+// The graph that has the edges whose bits are set in `choice`.
+pub fn Model.numbered(node_count: Size, choice: Int) -> Model {
+  var edges = List<(Int, Int)>(), bit = 0
+  for b in 0..node_count {
+    for a in 0..b {
+      if has(choice, bit) { edges.push((a, b)) }
+      bit += 1
+    }
+  }
+
+  Model { node_count, edges }
+}
+
+pub fn each_graph<E>(max_nodes: Size, visit: fn(Model) fails E) fails E {
+  for node_count in 0..=max_nodes {
+    for choice in 0..1 << (node_count * (node_count - 1) / 2) {
+      visit(Model.numbered(node_count, choice))
+    }
+  }
+}
+
+pub fn has(set: Int, node: Int) -> Bool { (set >> node) & 1 == 1 }
+
+pub fn Model.members(self, set: Int) -> List<Int> {
+  List.filled_by(@node_count, node => node).filter(node => has(set, node))
+}
+
+pub fn Model.are_linked(self, a: Int, b: Int) -> Bool { @edges.has((a, b)) or @edges.has((b, a)) }
+
+pub fn Model.is_module(self, set: Int) -> Bool {
+  members = @members(set)
+  @members(~set).all(outsider => {
+    links = members.count(member => @are_linked(outsider, member))
+    links == 0 or links == members.size
+  })
+}
