@@ -131,3 +131,12 @@ spec fn is_ascending(nodes: [Int]) -> Bool {
     every i in 0..j { nodes[i] < nodes[j] }
   }
 }
+
+proof fn ascending_lists_agree(a: List<Int>, b: List<Int>) {
+  require is_ascending(a), is_ascending(b)
+  require every node in a { b.has(node) }
+  require every node in b { a.has(node) }
+  claim a == b
+
+  same_members_sorted(a, b, (x, y) => x < y)
+}

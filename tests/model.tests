@@ -39,3 +39,12 @@ pub fn Model.is_module(self, set: Int) -> Bool {
     links == 0 or links == members.size
   })
 }
+
+// Two nodes are interchangeable if swapping them leaves every edge an edge.
+pub fn Model.can_swap(self, a: Int, b: Int) -> Bool {
+  @edges.all(((from, to)) => @are_linked(swapped(from, a, b), swapped(to, a, b)))
+}
+
+fn swapped(node: Int, a: Int, b: Int) -> Int {
+  if node == a { b } else if node == b { a } else { node }
+}
