@@ -48,3 +48,16 @@ pub fn Model.can_swap(self, a: Int, b: Int) -> Bool {
 fn swapped(node: Int, a: Int, b: Int) -> Int {
   if node == a { b } else if node == b { a } else { node }
 }
+
+pub fn set_of(nodes: [Int]) -> Int { nodes.sum(node => 1 << node) }
+
+// Every module but the empty set, in ascending order.
+pub fn Model.modules(self) -> List<Int> {
+  List.filled_by(1 << @node_count, set => set).filter(set => set != 0 and @is_module(set))
+}
+
+// The modules that cut across no other, in ascending order. They're what the hierarchy is made of.
+pub fn Model.strong_modules(self) -> List<Int> {
+  modules = @modules()
+  modules.filter(a => modules.all(b => a & b == 0 or a & b == a or a & b == b))
+}
