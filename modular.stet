@@ -4,4 +4,4 @@
 
 pub module
 
-part parts/graph, parts/splitter, parts/twins
+part parts/graph, parts/splitter, parts/twins, parts/level

@@ -79,9 +79,7 @@ pub fn Graph.are_linked(self, a: Int, b: Int) -> Bool {
   require 0 <= a < @node_count(), 0 <= b < @node_count()
   claim result == @has_edge(a, b)
 
-  row = @rows[a]
-  at = row.partition_point(neighbor => neighbor < b)
-  at < row.size and row[at] == b
+  position_in(@rows[a], b) is not none
 }
 
 // Each edge once, with its smaller node first, in ascending order.
@@ -101,6 +99,17 @@ pub fn Graph.edges(self) -> List<(Int, Int)> {
   }
 
   edges
+}
+
+fn position_in(nodes: [Int], node: Int) -> Int? {
+  proved require is_ascending(nodes)
+  claim match result {
+    some(at) => 0 <= at < nodes.size and nodes[at] == node
+    none => not nodes.has(node)
+  }
+
+  at = nodes.partition_point(each => each < node)
+  if at < nodes.size and nodes[at] == node { at } else { none }
 }
 
 fn sort_distinct(edit nodes: List<Int>) {
