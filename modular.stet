@@ -4,4 +4,8 @@
 
 pub module
 
-part parts/graph, parts/splitter, parts/twins, parts/level
+part parts/graph, parts/splitter, parts/twins, parts/level, parts/tree
+
+import ./engine/nesting { Nesting }
+import ./engine/outline { Outline }
+import ./engine/partition { Span }
