@@ -4,8 +4,9 @@
 
 pub module
 
-part parts/graph, parts/splitter, parts/twins, parts/level, parts/tree
+part parts/graph, parts/splitter, parts/twins, parts/path, parts/level, parts/tree
 
+import arrays
 import ./engine/nesting { Nesting }
 import ./engine/outline { Outline }
 import ./engine/partition { Span }

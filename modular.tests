@@ -12,6 +12,6 @@ test "a level's mark and small graph come from the edges among its representativ
   expect level_of(graph, [0, 2, 4]).kind is :unlinked
 
   level = level_of(graph, [1, 2, 3, 4])
-  expect level.kind is :irreducible
+  expect level.kind == :irreducible([1, 2, 3, 4])
   expect level.quotient == Graph.from_edges(4, [(0, 1), (1, 2), (2, 3)])
 }

@@ -5,8 +5,9 @@ part of modular
 // A node of the graph, or a level by its index in the tree's `levels`.
 pub type Part = node(Int) | level(Int)
 
-// Whether a level's children are all linked to each other, all unlinked, or can't be grouped.
-pub type Kind = linked | unlinked | irreducible
+// Whether a level's children are all linked to each other, all unlinked, or can't be grouped. An
+// irreducible level's path is in the original graph, and has a node from each of four children.
+pub type Kind = linked | unlinked | irreducible(FourPath)
 
 // A module of two or more nodes that cuts across no other module.
 pub type Level {
@@ -39,7 +40,8 @@ fn Level.new(graph: Graph, take children: List<Part>, take representatives: List
   } else if quotient.has_no_edges() {
     :unlinked
   } else {
-    :irreducible
+    path = quotient.find_four_path() else panic("an irreducible graph has a four-node path")
+    :irreducible(arrays.map(path, child => representatives[child]))
   }
 
   Level { kind, children, representatives, quotient }
@@ -107,9 +109,13 @@ fn Graph.has_no_edges(self) -> Bool {
   true
 }
 
-// Two children are linked in the small graph exactly when their representatives are in the graph.
+// Two children are linked in the small graph exactly when their representatives are in the graph,
+// and an irreducible level's path is a real one, through four representatives.
 pub spec fn Level.is_true_of(self, graph: Graph) -> Bool {
   @quotient.is_induced(graph, @representatives)
+    and if @kind is :irreducible(path) {
+      graph.is_four_path(path) and every node in path { @representatives.has(node) }
+    }
 }
 
 pub spec fn Graph.is_induced(self, graph: Graph, nodes: [Int]) -> Bool {

@@ -16,7 +16,7 @@ test "levels are numbered from the root, and siblings are in order of their smal
   tree = modular.decompose(Graph.from_edges(6, edges))
   expect tree.root == :level(0)
   [top, first, second] = tree.levels else panic("three levels")
-  expect top.kind is :irreducible
+  expect top.kind == :irreducible([1, 2, 0, 3])
   expect top.children == [:level(1), :node(1), :level(2), :node(3)]
   expect top.representatives == [0, 1, 2, 3]
   expect top.quotient.edges() == [(0, 2), (0, 3), (1, 2)]
@@ -60,7 +60,12 @@ fn expect_true_level(plain: Model, level: Level, children: [List<Int>]) {
   match level.kind {
     :linked => expect unlinked_pairs == 0
     :unlinked => expect linked_pairs == 0
-    :irreducible => {
+    :irreducible(path) => {
+      expect children.count(members => path.any(node => members.has(node))) == 4
+      for j in 0..4 {
+        for i in 0..j { expect plain.are_linked(path[i], path[j]) == (j == i + 1) }
+      }
+
       // Its only modules are the single children and the whole.
       small = Model { node_count: children.size, edges: level.quotient.edges() }
       expect children.size >= 4 and small.modules().size == children.size + 1
