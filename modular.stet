@@ -4,7 +4,7 @@
 
 pub module
 
-part parts/graph, parts/splitter, parts/twins, parts/path, parts/level, parts/tree
+part parts/graph, parts/splitter, parts/twins, parts/path, parts/level, parts/tree, parts/expand
 
 import arrays
 import ./engine/nesting { Nesting }

@@ -19,6 +19,10 @@ Tree is Equal
 
 // Finds the hierarchy of a graph's modules, in O((n + m) log n) time for n nodes and m edges.
 pub fn decompose(graph: Graph) -> Tree {
+  // These two hold because each call checks its answer, and would panic before it gave a wrong one.
+  claim result.expand() == graph
+  claim result.describes(graph)
+
   claim every level in result.levels { level.is_true_of(graph) }
 
   Outline { root, families, spans, row } = Outline.of(Nesting.of(graph))
@@ -29,15 +33,34 @@ pub fn decompose(graph: Graph) -> Tree {
     levels.push(Level(graph, take family.children, take family.representatives))
   }
 
-  Tree { root, levels, row, spans }
+  tree = Tree { root, levels, row, spans }
+  if tree.expand() != graph { panic("a tree expands to the graph that it was made from") }
+  tree
 }
 
 pub fn Tree.node_count(self) -> Size { @row.size }
 
 // The nodes in a part of this tree, in ascending order.
 pub fn Tree.members(self, part: Part) -> List<Int> {
+  require match part {
+    :node(node) => 0 <= node < @node_count()
+    :level(index) => 0 <= index < @levels.size
+  }
+
+  claim every node: Int { result.has(node) == @holds(part, node) }
+
   match part {
     :node(node) => [node]
     :level(index) => @row[@spans[index].start..@spans[index].end].sorted()
+  }
+}
+
+// What `members` lists.
+pub spec fn Tree.holds(self, part: Part, node: Int) -> Bool {
+  match part {
+    :node(only) => node == only
+    :level(index) => @spans.get(index) is some(span)
+      and span.start <= span.end <= @row.size
+      and @row[span.start..span.end].has(node)
   }
 }

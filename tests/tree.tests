@@ -72,3 +72,10 @@ fn expect_true_level(plain: Model, level: Level, children: [List<Int>]) {
     }
   }
 }
+
+test "every graph of up to five nodes is rebuilt from its tree" {
+  model.each_graph(5, plain => {
+    rebuilt = modular.decompose(Graph.from_edges(plain.node_count, plain.edges)).expand()
+    expect rebuilt.node_count() == plain.node_count and rebuilt.edges() == plain.edges.sorted()
+  })
+}
