@@ -149,3 +149,16 @@ proof fn ascending_lists_agree(a: List<Int>, b: List<Int>) {
 
   same_members_sorted(a, b, (x, y) => x < y)
 }
+
+proof fn same_edges_are_equal(this: Graph, that: Graph) {
+  require this.node_count() == that.node_count()
+  require every a in 0..this.node_count() {
+    every b in 0..this.node_count() { this.has_edge(a, b) == that.has_edge(a, b) }
+  }
+
+  claim identical(this, that)
+
+  prove every a in 0..this.node_count() { this.rows[a] == that.rows[a] } by {
+    ascending_lists_agree(this.rows[a], that.rows[a])
+  }
+}

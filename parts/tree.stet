@@ -64,3 +64,18 @@ pub spec fn Tree.holds(self, part: Part, node: Int) -> Bool {
       and @row[span.start..span.end].has(node)
   }
 }
+
+// The tree doesn't depend on the order of the edges, on which way round they are, or on repeats.
+pub proof fn edge_order_is_ignored(node_count: Size, these: [(Int, Int)], those: [(Int, Int)]) {
+  require every edge in these { lists_edge(those, edge.0, edge.1) }
+  require every edge in those { lists_edge(these, edge.0, edge.1) }
+  claim if Graph.from_edges(node_count, these) returns this
+      and Graph.from_edges(node_count, those) returns that {
+    this == that and if decompose(this) returns tree { decompose(that) == tree }
+  }
+
+  if Graph.from_edges(node_count, these) returns this
+      and Graph.from_edges(node_count, those) returns that {
+    same_edges_are_equal(this, that)
+  }
+}

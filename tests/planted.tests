@@ -1,0 +1,125 @@
+// Graphs that are too large for the model. Each is built from a random hierarchy, with its nodes
+// and edges shuffled, and decomposing it has to find that hierarchy again.
+
+import modular { Graph, Kind, Tree, Twins }
+import random
+import ./model { Model }
+
+type Mark = linked | unlinked | irreducible
+
+// A level, with nothing that depends on the order of its siblings.
+data Sketch { mark: Mark, children: Set<List<Int>> }
+
+data Planted { edges: List<(Int, Int)> = [], levels: Map<List<Int>, Sketch> = Map() }
+
+fn Planted.grow(edit self, nodes: [Int], parent: Mark?, edit rng: random.Rng) {
+  if nodes.size == 1 { return }
+  marks =
+    Mark.all.filter(mark => if mark is :irreducible { nodes.size >= 4 } else { mark != parent })
+  mark = marks[rng.below(marks.size)]
+  fewest = if mark is :irreducible { 4 } else { 2 }
+  children = divide(nodes, fewest + rng.below(min(nodes.size, 8) - fewest + 1), edit rng)
+
+  for (i, j) in small_graph(mark, children.size, edit rng) {
+    for a in children[i] {
+      for b in children[j] { @edges.push((a, b)) }
+    }
+  }
+
+  @levels[nodes.sorted()] = Sketch { mark, children: Set.of(children.map(child => child.sorted())) }
+  for child in children { @grow(child, mark, edit rng) }
+}
+
+// Half of the time one set gets all the spare nodes, which makes deep hierarchies.
+fn divide(nodes: [Int], count: Int, edit rng: random.Rng) -> List<List<Int>> {
+  var sets = nodes[..count].map(node => List.filled(1, node))
+  is_lopsided = rng.below(2) == 0
+  for node in nodes[count..] {
+    sets[if is_lopsided { 0 } else { rng.below(count) }].push(node)
+  }
+
+  sets
+}
+
+fn small_graph(mark: Mark, size: Size, edit rng: random.Rng) -> List<(Int, Int)> {
+  choices = 1 << (size * (size - 1) / 2)
+  match mark {
+    :linked => Model.numbered(size, choices - 1).edges
+    :unlinked => []
+    :irreducible => {
+      var small = Model.numbered(size, 0)
+      while small.modules().size != size + 1 { small = Model.numbered(size, rng.below(choices)) }
+      small.edges
+    }
+  }
+}
+
+fn mark_of(kind: Kind) -> Mark {
+  match kind {
+    :linked => :linked
+    :unlinked => :unlinked
+    :irreducible(_) => :irreducible
+  }
+}
+
+// The tree's levels, with each node under the number that `names` has for it.
+fn sketches(tree: Tree, names: [Int]) -> Map<List<Int>, Sketch> {
+  var levels = Map<List<Int>, Sketch>()
+  for index, level in tree.levels {
+    children = level.children.map(child => tree.members(child).map(node => names[node]).sorted())
+    nodes = tree.members(:level(index)).map(node => names[node]).sorted()
+    levels[nodes] = Sketch { mark: mark_of(level.kind), children: Set.of(children) }
+  }
+
+  expect levels.size == tree.levels.size
+  levels
+}
+
+fn shuffled_nodes(node_count: Size, edit rng: random.Rng) -> List<Int> {
+  var nodes = List.filled_by(node_count, node => node)
+  rng.shuffle(edit nodes)
+  nodes
+}
+
+fn plant(node_count: Size, edit rng: random.Rng) -> Planted {
+  var planted = Planted {}
+  planted.grow(shuffled_nodes(node_count, edit rng), none, edit rng)
+  rng.shuffle(edit planted.edges)
+  planted
+}
+
+test "a planted hierarchy is found, however the nodes are numbered" (seed: u32) {
+  var rng = random.new(seed)
+  node_count = 1 + rng.below(120)
+  planted = plant(node_count, edit rng)
+  tree = modular.decompose(Graph.from_edges(node_count, planted.edges))
+  expect sketches(tree, List.filled_by(node_count, node => node)) == planted.levels
+
+  numbers = shuffled_nodes(node_count, edit rng)
+  renumbered = Graph.from_edges(node_count, planted.edges.map(((a, b)) => (numbers[a], numbers[b])))
+  names = numbers.sorted_indexes((a, b) => a < b)
+  expect sketches(modular.decompose(renumbered), names) == planted.levels
+}
+
+test "edges that are reordered, turned round or repeated give an equal tree" (seed: u32) {
+  var rng = random.new(seed)
+  edges = plant(30, edit rng).edges
+  var others = edges.map(((a, b)) => (b, a)) + edges[..edges.size / 2]
+  rng.shuffle(edit others)
+  expect modular.decompose(Graph.from_edges(30, others))
+    == modular.decompose(Graph.from_edges(30, edges))
+}
+
+test "twins are the single nodes that share a linked or unlinked level" (seed: u32) {
+  var rng = random.new(seed)
+  graph = Graph.from_edges(60, plant(60, edit rng).edges)
+  var expected = List<Twins>()
+  for level in modular.decompose(graph).levels {
+    nodes = level.children.filter_map(child => if child is :node(node) { node } else { none })
+    if nodes.size >= 2 and level.kind is not :irreducible(_) {
+      expected.push(Twins { nodes, are_linked: level.kind is :linked })
+    }
+  }
+
+  expect graph.twins() == expected.sorted_by(group => group.nodes[0])
+}
