@@ -64,6 +64,20 @@ pub fn Graph.from_edges(node_count: Size, edges: [(Int, Int)]) -> Graph fails Pr
   Graph { rows }
 }
 
+// Builds a graph from a compatibility table or any other rule about pairs. The rule is asked once
+// about each pair, with the smaller node first.
+pub fn Graph.from_rule<E>(node_count: Size, are_linked: fn(Int, Int) -> Bool fails E) -> Graph
+    fails E {
+  var edges = List<(Int, Int)>()
+  for a in 0..node_count {
+    for b in a + 1..node_count {
+      if are_linked(a, b) { edges.push((a, b)) }
+    }
+  }
+
+  Graph.from_edges(node_count, edges) catch _ { panic("each pair is two different nodes") }
+}
+
 pub fn Graph.node_count(self) -> Size { @rows.size }
 
 pub fn Graph.edge_count(self) -> Int { @rows.sum(row => row.size) / 2 }

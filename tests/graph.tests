@@ -25,3 +25,24 @@ test "a problem names its node" {
   expect "{modular.Problem.no_such_node(7)}" == "the graph has no node 7"
   expect "{modular.Problem.linked_to_itself(2)}" == "node 2 can't be linked to itself"
 }
+
+test "a rule is asked once about each pair, with the smaller node first" {
+  var asked = List<(Int, Int)>()
+  graph = Graph.from_rule(3, (a, b) => {
+    asked.push((a, b))
+    b == a + 1
+  })
+
+  expect asked == [(0, 1), (0, 2), (1, 2)]
+  expect graph == Graph.from_edges(3, [(0, 1), (1, 2)])
+}
+
+data BlankCell {}
+
+test "a rule's own failure reaches the caller" {
+  expect Graph.from_rule(3, (_, b) => if b == 2 {
+    fail BlankCell {}
+  } else {
+    true
+  }) fails BlankCell {}
+}
