@@ -13,3 +13,12 @@
 5. Each level's mark is true, and its small graph shows how its children really relate.
 6. Each irreducible level comes with four nodes that really form a path, with no shortcut.
 7. Nodes are listed as twins exactly when every other node treats them alike.
+
+## Other rules
+- The empty set counts as a module, as do a single node and the whole graph.
+- A set may list a member more than once.
+- Levels are numbered breadth first from the root, so a level comes before its children.
+- A graph with no nodes has no root. One with a single node has that node as its root, and no levels.
+- Groups of twins are in order of their smallest nodes, and a node with no twin isn't listed.
+- The same graph always gives the same paths, but renumbering its nodes may give others.
+- `neighbors`, `are_linked` and `members` panic on a node or a level that isn't there, as an index does.
