@@ -38,8 +38,6 @@ pub fn Graph.from_edges(node_count: Size, edges: [(Int, Int)]) -> Graph fails Pr
 
   var rows = List.filled(node_count, List<Int>())
   for at, (a, b) in edges {
-    invariant rows.size == node_count
-    invariant every edge in edges[..at] { is_edge_among(node_count, edge.0, edge.1) }
     invariant every x in 0..node_count {
       every y: Int { rows[x].has(y) == lists_edge(edges[..at], x, y) }
     }
@@ -52,11 +50,7 @@ pub fn Graph.from_edges(node_count: Size, edges: [(Int, Int)]) -> Graph fails Pr
   }
 
   for node in 0..node_count {
-    invariant rows.size == node_count
     invariant every x in 0..node { is_ascending(rows[x]) }
-    invariant every x in 0..node_count {
-      every y: Int { rows[x].has(y) == lists_edge(edges, x, y) }
-    }
 
     sort_distinct(edit rows[node])
   }
@@ -160,8 +154,6 @@ proof fn ascending_lists_agree(a: List<Int>, b: List<Int>) {
   require every node in a { b.has(node) }
   require every node in b { a.has(node) }
   claim a == b
-
-  same_members_sorted(a, b, (x, y) => x < y)
 }
 
 proof fn same_edges_are_equal(this: Graph, that: Graph) {

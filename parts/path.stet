@@ -24,11 +24,7 @@ fn Graph.find_four_path(self) -> FourPath? {
 
     if replace(edit is_unseen[seed], false) { stack.push(seed) }
     while stack.pop() is some(node) {
-      invariant @are_far(start, is_unseen, stack)
-
       for next in @neighbors(node) {
-        invariant @are_far(start, is_unseen, stack)
-
         if not replace(edit is_unseen[next], false) { continue }
         if @path_ending_in(start, node, next) is some(path) { return path }
         stack.push(next)

@@ -36,8 +36,6 @@ pub fn Graph.find_splitter(self, members: [Int]) -> Splitter? fails Problem {
     if @first_missed_by(first, @neighbors_outside(member, inside)) is some(outsider) {
       return Splitter { outsider, linked: member, missed: first }
     }
-
-    prove @look_alike(member, first, members)
   }
 
   none

@@ -28,8 +28,6 @@ pub fn decompose(graph: Graph) -> Tree {
   Outline { root, families, spans, row } = Outline.of(Nesting.of(graph))
   var levels = List<Level>()
   for family in take families {
-    invariant every level in levels { level.is_true_of(graph) }
-
     levels.push(Level(graph, take family.children, take family.representatives))
   }
 

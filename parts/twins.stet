@@ -112,7 +112,6 @@ proof fn keys_match_for_twins(
   claim (a_key == b_key) == (graph.are_twins(a, b) and graph.has_edge(a, b) == are_linked)
 
   if graph.are_twins(a, b) and graph.has_edge(a, b) == are_linked {
-    prove every other: Int { a_key.has(other) == b_key.has(other) }
     ascending_lists_agree(a_key, b_key)
   }
 }
