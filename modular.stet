@@ -6,7 +6,6 @@ pub module
 
 part parts/graph, parts/splitter, parts/twins, parts/path, parts/level, parts/tree, parts/expand
 
-import arrays
 import ./engine/nesting { Nesting }
 import ./engine/outline { Outline }
 import ./engine/partition { Span }

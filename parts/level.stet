@@ -40,8 +40,8 @@ fn Level.new(graph: Graph, take children: List<Part>, take representatives: List
   } else if quotient.has_no_edges() {
     :unlinked
   } else {
-    path = quotient.find_four_path() else panic("an irreducible graph has a four-node path")
-    :irreducible(arrays.map(path, child => representatives[child]))
+    [a, b, c, d] = quotient.find_four_path() else panic("an irreducible graph has a four-node path")
+    :irreducible([representatives[a], representatives[b], representatives[c], representatives[d]])
   }
 
   Level { kind, children, representatives, quotient }
