@@ -11,8 +11,8 @@ fn main() {
   graph = Graph.from_edges(5, [(0, 1), (1, 2), (2, 3), (0, 4), (4, 2)])
   tree = modular.decompose(graph)
 
-  // irreducible([0, 1, 2, 3]): [[0], [1, 4], [2], [3]], joined as [(0, 1), (1, 2), (2, 3)]
-  // unlinked: [[1], [4]], joined as []
+  // irreducible (path 0-1-2-3): [[0], [1, 4], [2], [3]], joined as [(0, 1), (1, 2), (2, 3)]
+  // fully unlinked: [[1], [4]], joined as []
   for level in tree.levels {
     children = level.children.map(child => tree.members(child))
     Console.print("{level.kind}: {children}, joined as {level.quotient.edges()}")

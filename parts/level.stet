@@ -9,6 +9,16 @@ pub type Part = node(Int) | level(Int)
 // irreducible level's path is in the original graph, and has a node from each of four children.
 pub type Kind = linked | unlinked | irreducible(FourPath)
 
+Kind is Shown {
+  fn text(self) -> Text {
+    match self {
+      :linked => "fully linked"
+      :unlinked => "fully unlinked"
+      :irreducible([a, b, c, d]) => "irreducible (path {a}-{b}-{c}-{d})"
+    }
+  }
+}
+
 // A module of two or more nodes that cuts across no other module.
 pub type Level {
   pub readonly kind: Kind,

@@ -79,3 +79,8 @@ test "every graph of up to five nodes is rebuilt from its tree" {
     expect rebuilt.node_count() == plain.node_count and rebuilt.edges() == plain.edges.sorted()
   })
 }
+
+test "a kind can be printed" {
+  expect "{Kind.linked}, {Kind.unlinked}" == "fully linked, fully unlinked"
+  expect "{Kind.irreducible([3, 0, 2, 1])}" == "irreducible (path 3-0-2-1)"
+}
