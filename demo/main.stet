@@ -1,6 +1,6 @@
 // A program that uses the package. Two exams clash if some student takes both, and the hierarchy
 // shows which exams the rest of a timetable can treat as one.
-import modular { Graph, Part, Tree }
+import modular { Graph, Kind, Part, Tree }
 
 data Exam { name: Text, students: List<Text> }
 
@@ -18,20 +18,28 @@ fn names(nodes: [Int], separator: Str = ", ") -> Text {
   nodes.map(node => exams[node].name).join(separator)
 }
 
-fn print_part(tree: Tree, part: Part, indent: Str) {
-  match part {
-    :node(node) => Console.print("{indent}{exams[node].name}")
-    :level(index) => {
-      level = tree.levels[index]
-      heading = match level.kind {
-        :linked => "all of these clash"
-        :unlinked => "none of these clash"
-        :irreducible(path) => "irreducible, with the path {names(path, " - ")}"
+// A tree can be very deep, so this keeps its own stack and doesn't recurse.
+fn print_tree(tree: Tree) {
+  root = tree.root else return
+  var stack: List<(Part, Int)> = [(root, 0)]
+  while stack.pop() is some((part, depth)) {
+    indent = "  ".repeat(depth)
+    match part {
+      :node(node) => Console.print("{indent}{exams[node].name}")
+      :level(index) => {
+        level = tree.levels[index]
+        Console.print("{indent}{heading(level.kind)}:")
+        for child in reverse level.children { stack.push((child, depth + 1)) }
       }
-
-      Console.print("{indent}{heading}:")
-      for child in level.children { print_part(tree, child, "{indent}  ") }
     }
+  }
+}
+
+fn heading(kind: Kind) -> Text {
+  match kind {
+    :linked => "all of these clash"
+    :unlinked => "none of these clash"
+    :irreducible(path) => "irreducible, with the path {names(path, " - ")}"
   }
 }
 
@@ -51,7 +59,7 @@ fn main() {
     (a, b) => exams[a].students.any(name => exams[b].students.has(name)),
   )
   tree = modular.decompose(graph)
-  if tree.root is some(root) { print_part(tree, root, "") }
+  print_tree(tree)
 
   for twins in graph.twins() { Console.print("Interchangeable: {names(twins.nodes)}.") }
   print_verdict(graph, [4, 5])
