@@ -22,7 +22,7 @@ fn main() {
   Console.print("{tree.expand() == graph}")  // true
 
   if graph.find_splitter([1, 2]) is some(found) {
-    // 3 is linked to 2 but not to 1
+    // 0 is linked to 1 but not to 2
     Console.print("{found.outsider} is linked to {found.linked} but not to {found.missed}")
   }
 }
