@@ -1,6 +1,6 @@
 // Runs large graphs of awkward shapes through the package, checks each hierarchy, and prints the
-// times. A step that took quadratic time would keep this from finishing. An argument makes every
-// graph that many times larger.
+// times. The shapes are those on which a careless step takes quadratic time. An argument makes
+// every graph that many times larger.
 
 import modular { Graph, Tree }
 import random
