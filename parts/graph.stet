@@ -79,6 +79,8 @@ pub fn Graph.edge_count(self) -> Int { @rows.sum(row => row.size) / 2 }
 // The nodes that are linked to this one, in ascending order.
 pub fn Graph.neighbors(self, node: Int) -> [Int] {
   require 0 <= node < @node_count()
+  claim is_ascending(result)
+  claim every other: Int { result.has(other) == @has_edge(node, other) }
 
   @rows[node]
 }
@@ -99,9 +101,17 @@ pub fn Graph.edges(self) -> List<(Int, Int)> {
     }
   }
 
+  // The order is strict, so no edge is listed twice.
+  claim are_in_order(result)
+
   var edges = List<(Int, Int)>()
   for a, row in @rows {
-    for b in row {
+    invariant are_in_order(edges) and every edge in edges { edge.0 < a }
+
+    for at, b in row {
+      invariant are_in_order(edges)
+      invariant every edge in edges { edge.0 < a or (edge.0 == a and row[..at].has(edge.1)) }
+
       if a < b { edges.push((a, b)) }
     }
   }
@@ -143,7 +153,13 @@ pub spec fn lists_edge(edges: [(Int, Int)], a: Int, b: Int) -> Bool {
   }
 }
 
-spec fn is_ascending(nodes: [Int]) -> Bool {
+pub spec fn are_in_order(edges: [(Int, Int)]) -> Bool {
+  every j in 0..edges.size {
+    every i in 0..j { edges[i] < edges[j] }
+  }
+}
+
+pub spec fn is_ascending(nodes: [Int]) -> Bool {
   every j in 0..nodes.size {
     every i in 0..j { nodes[i] < nodes[j] }
   }

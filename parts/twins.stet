@@ -18,7 +18,21 @@ pub fn Graph.twins(self) -> List<Twins> {
     }
   }
 
-  var groups = @twins_that(are_linked: false) + @twins_that(are_linked: true)
+  // So no group is listed twice, and no part of one is listed beside the whole.
+  claim are_separate(result)
+  claim every j in 0..result.size {
+    every i in 0..j { result[i].nodes[0] < result[j].nodes[0] }
+  }
+
+  (unlinked, linked) = (@twins_that(are_linked: false), @twins_that(are_linked: true))
+  prove every this in unlinked {
+    every that in linked { share_no_node(this.nodes, that.nodes) }
+  } by {
+    kinds_of_twins_are_apart(self, this, that)
+  }
+
+  var groups = unlinked + linked
+  prove are_separate(groups)
   groups.sort_by(group => group.nodes[0])
   groups
 }
@@ -32,6 +46,9 @@ fn Graph.twins_that(self, are_linked: Bool) -> List<Twins> {
       }
     }
   }
+
+  claim every group in result { group.are_linked == are_linked }
+  claim are_separate(result)
 
   keys = List.filled_by(@node_count(), node => @twin_key(node, are_linked))
   groups = equal_groups(keys)
@@ -74,6 +91,10 @@ fn equal_groups(keys: [List<Int>]) -> List<List<Int>> {
     }
   }
 
+  claim every j in 0..result.size {
+    every i in 0..j { keys[result[i][0]] != keys[result[j][0]] }
+  }
+
   positions = List.filled_by(keys.size, at => at)
   positions.group_by(at => keys[at]).values().filter(group => group.size >= 2)
 }
@@ -91,6 +112,16 @@ pub spec fn Graph.are_all_twins(self, group: Twins) -> Bool {
       a == b or (@are_twins(a, b) and @has_edge(a, b) == group.are_linked)
     }
   }
+}
+
+pub spec fn are_separate(groups: [Twins]) -> Bool {
+  every j in 0..groups.size {
+    every i in 0..j { share_no_node(groups[i].nodes, groups[j].nodes) }
+  }
+}
+
+pub spec fn share_no_node(these: [Int], those: [Int]) -> Bool {
+  every node in these { not those.has(node) }
 }
 
 spec fn Graph.is_twin_key(self, key: [Int], node: Int, are_linked: Bool) -> Bool {
@@ -113,5 +144,19 @@ proof fn keys_match_for_twins(
 
   if graph.are_twins(a, b) and graph.has_edge(a, b) == are_linked {
     ascending_lists_agree(a_key, b_key)
+  }
+}
+
+// If a node had a twin of each kind, its linked twin would tell it from its unlinked one.
+proof fn kinds_of_twins_are_apart(graph: Graph, unlinked: Twins, linked: Twins) {
+  require graph.are_all_twins(unlinked), not unlinked.are_linked
+  require graph.are_all_twins(linked), linked.are_linked
+  claim share_no_node(unlinked.nodes, linked.nodes)
+
+  prove every node in unlinked.nodes { not linked.nodes.has(node) } by {
+    far = if unlinked.nodes[0] == node { unlinked.nodes[1] } else { unlinked.nodes[0] }
+    near = if linked.nodes[0] == node { linked.nodes[1] } else { linked.nodes[0] }
+    prove graph.are_twins(node, far) and not graph.has_edge(node, far)
+    prove graph.are_twins(node, near) and graph.has_edge(node, near)
   }
 }

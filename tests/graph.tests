@@ -1,4 +1,5 @@
 import modular { Graph }
+import ./model
 
 test "an edge may be given either way round, and more than once" {
   graph = Graph.from_edges(4, [(2, 0), (0, 1), (0, 2), (2, 0)])
@@ -7,6 +8,13 @@ test "an edge may be given either way round, and more than once" {
   expect graph.neighbors(0) == [1, 2] and graph.neighbors(3).is_empty()
   expect graph.are_linked(2, 0) and not graph.are_linked(1, 2) and not graph.are_linked(0, 0)
   expect graph == Graph.from_edges(4, [(0, 1), (0, 2)])
+}
+
+test "every graph of up to five nodes lists and counts each edge once, however often it's given" {
+  model.each_graph(5, plain => {
+    graph = Graph.from_edges(plain.node_count, plain.edges.map(((a, b)) => (b, a)) + plain.edges)
+    expect graph.edges() == plain.edges.sorted() and graph.edge_count() == plain.edges.size
+  })
 }
 
 test "a node with no edges is still part of the graph" {
