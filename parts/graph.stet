@@ -62,9 +62,38 @@ pub fn Graph.from_edges(node_count: Size, edges: [(Int, Int)]) -> Graph fails Pr
 // about each pair, with the smaller node first.
 pub fn Graph.from_rule<E>(node_count: Size, are_linked: fn(Int, Int) -> Bool fails E) -> Graph
     fails E {
+  claim succeeds == every b in 0..node_count {
+    every a in 0..b { are_linked(a, b) succeeds }
+  }
+
+  claim if succeeds { result.node_count() == node_count }
+  claim if succeeds {
+    every b in 0..node_count {
+      every a in 0..b {
+        result.has_edge(a, b) == are_linked(a, b) and result.has_edge(b, a) == are_linked(a, b)
+      }
+    }
+  }
+
   var edges = List<(Int, Int)>()
   for a in 0..node_count {
+    invariant every edge in edges { 0 <= edge.0 < edge.1 < node_count and edge.0 < a }
+    invariant every y in 0..node_count {
+      every x in 0..min(a, y) {
+        are_linked(x, y) succeeds and edges.has((x, y)) == are_linked(x, y)
+      }
+    }
+
     for b in a + 1..node_count {
+      invariant every edge in edges { 0 <= edge.0 < edge.1 < node_count and edge < (a, b) }
+      invariant every y in 0..node_count {
+        every x in 0..y {
+          if (x, y) < (a, b) {
+            are_linked(x, y) succeeds and edges.has((x, y)) == are_linked(x, y)
+          }
+        }
+      }
+
       if are_linked(a, b) { edges.push((a, b)) }
     }
   }

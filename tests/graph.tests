@@ -1,4 +1,5 @@
 import modular { Graph }
+import random
 import ./model
 
 test "an edge may be given either way round, and more than once" {
@@ -43,6 +44,34 @@ test "a rule is asked once about each pair, with the smaller node first" {
 
   expect asked == [(0, 1), (0, 2), (1, 2)]
   expect graph == Graph.from_edges(3, [(0, 1), (1, 2)])
+}
+
+test "every graph of up to five nodes can be built from its rule" {
+  model.each_graph(5, plain => {
+    graph = Graph.from_rule(plain.node_count, (a, b) => plain.are_linked(a, b))
+    expect graph.node_count() == plain.node_count and graph.edges() == plain.edges.sorted()
+  })
+}
+
+// The claims on from_rule leave out a rule that edits something, as this one does. The table isn't
+// symmetric, so reading the wrong half of it would show.
+test "a graph has the cells above its table's diagonal, and each is read once" (seed: u32) {
+  var rng = random.new(seed)
+  size = rng.below(150)
+  cells = List.filled_by(size, _ => List.filled_by(size, _ => rng.below(2) == 0))
+  var reads = List.filled(size, List.filled(size, 0))
+  graph = Graph.from_rule(size, (a, b) => {
+    reads[a][b] += 1
+    cells[a][b]
+  })
+
+  expect graph.node_count() == size
+  for a in 0..size {
+    for b in 0..size {
+      expect reads[a][b] == if a < b { 1 } else { 0 }
+      expect graph.are_linked(a, b) == (a != b and cells[min(a, b)][max(a, b)])
+    }
+  }
 }
 
 data BlankCell {}
