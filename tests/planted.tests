@@ -1,16 +1,12 @@
 // Graphs that are too large for the model. Each is built from a random hierarchy, with its nodes
 // and edges shuffled, and decomposing it has to find that hierarchy again.
 
-import modular { Graph, Kind, Tree, Twins }
+import modular { Graph, Twins }
 import random
 import ./model { Model }
+import ./sketch { Mark, Sketch, Sketches }
 
-type Mark = linked | unlinked | irreducible
-
-// A level, with nothing that depends on the order of its siblings.
-data Sketch { mark: Mark, children: Set<List<Int>> }
-
-data Planted { edges: List<(Int, Int)> = [], levels: Map<List<Int>, Sketch> = Map() }
+data Planted { edges: List<(Int, Int)> = [], levels: Sketches = Map() }
 
 fn Planted.grow(edit self, nodes: [Int], parent: Mark?, edit rng: random.Rng) {
   if nodes.size == 1 { return }
@@ -54,27 +50,6 @@ fn small_graph(mark: Mark, size: Size, edit rng: random.Rng) -> List<(Int, Int)>
   }
 }
 
-fn mark_of(kind: Kind) -> Mark {
-  match kind {
-    :linked => :linked
-    :unlinked => :unlinked
-    :irreducible(_) => :irreducible
-  }
-}
-
-// The tree's levels, with each node under the number that `names` has for it.
-fn sketches(tree: Tree, names: [Int]) -> Map<List<Int>, Sketch> {
-  var levels = Map<List<Int>, Sketch>()
-  for index, level in tree.levels {
-    children = level.children.map(child => tree.members(child).map(node => names[node]).sorted())
-    nodes = tree.members(:level(index)).map(node => names[node]).sorted()
-    levels[nodes] = Sketch { mark: mark_of(level.kind), children: Set.of(children) }
-  }
-
-  expect levels.size == tree.levels.size
-  levels
-}
-
 fn shuffled_nodes(node_count: Size, edit rng: random.Rng) -> List<Int> {
   var nodes = List.filled_by(node_count, node => node)
   rng.shuffle(edit nodes)
@@ -93,12 +68,12 @@ test "a planted hierarchy is found, however the nodes are numbered" (seed: u32) 
   node_count = 1 + rng.below(120)
   planted = plant(node_count, edit rng)
   tree = modular.decompose(Graph.from_edges(node_count, planted.edges))
-  expect sketches(tree, List.filled_by(node_count, node => node)) == planted.levels
+  expect sketch.of_tree(tree, List.filled_by(node_count, node => node)) == planted.levels
 
   numbers = shuffled_nodes(node_count, edit rng)
   renumbered = Graph.from_edges(node_count, planted.edges.map(((a, b)) => (numbers[a], numbers[b])))
   names = numbers.sorted_indexes((a, b) => a < b)
-  expect sketches(modular.decompose(renumbered), names) == planted.levels
+  expect sketch.of_tree(modular.decompose(renumbered), names) == planted.levels
 }
 
 test "edges that are reordered, turned round or repeated give an equal tree" (seed: u32) {
