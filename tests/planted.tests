@@ -3,6 +3,7 @@
 
 import modular { Graph, Twins }
 import random
+import ./irreducible { Pattern }
 import ./model { Model }
 import ./sketch { Mark, Sketch, Sketches }
 
@@ -15,15 +16,29 @@ fn Planted.grow(edit self, nodes: [Int], parent: Mark?, edit rng: random.Rng) {
   mark = marks[rng.below(marks.size)]
   fewest = if mark is :irreducible { 4 } else { 2 }
   children = divide(nodes, fewest + rng.below(min(nodes.size, 8) - fewest + 1), edit rng)
+  links = small_graph(mark, children.size, edit rng)
+  @add_level(mark, children, links)
+  for child in children { @grow(child, mark, edit rng) }
+}
 
-  for (i, j) in small_graph(mark, children.size, edit rng) {
+// An irreducible level of 100 children or more, unless there are too few nodes for that. A child
+// that gets all of the spare nodes may be another.
+fn Planted.grow_wide(edit self, nodes: [Int], pattern: Pattern, edit rng: random.Rng) {
+  if nodes.size < 100 { return @grow(nodes, :irreducible, edit rng) }
+  children = divide(nodes, 100 + rng.below(min(nodes.size, 200) - 99), edit rng)
+  @add_level(:irreducible, children, irreducible.edges(pattern, children.size, edit rng))
+  for child in children { @grow_wide(child, pattern, edit rng) }
+}
+
+fn Planted.add_level(edit self, mark: Mark, children: [List<Int>], links: [(Int, Int)]) {
+  for (i, j) in links {
     for a in children[i] {
       for b in children[j] { @edges.push((a, b)) }
     }
   }
 
-  @levels[nodes.sorted()] = Sketch { mark, children: Set.of(children.map(child => child.sorted())) }
-  for child in children { @grow(child, mark, edit rng) }
+  nodes = children.flat_map(child => child).sorted()
+  @levels[nodes] = Sketch { mark, children: Set.of(children.map(child => child.sorted())) }
 }
 
 // Half of the time one set gets all the spare nodes, which makes deep hierarchies.
@@ -66,7 +81,18 @@ fn plant(node_count: Size, edit rng: random.Rng) -> Planted {
 test "a planted hierarchy is found, however the nodes are numbered" (seed: u32) {
   var rng = random.new(seed)
   node_count = 1 + rng.below(120)
-  planted = plant(node_count, edit rng)
+  expect_found(plant(node_count, edit rng), node_count, edit rng)
+}
+
+test "the modules among a wide level's children are found" (pattern: Pattern, seed: u32) {
+  set_time_limit(120s)
+  var rng = random.new(seed), planted = Planted {}
+  node_count = 100 + rng.below(250)
+  planted.grow_wide(shuffled_nodes(node_count, edit rng), pattern, edit rng)
+  expect_found(planted, node_count, edit rng)
+}
+
+fn expect_found(planted: Planted, node_count: Size, edit rng: random.Rng) {
   tree = modular.decompose(Graph.from_edges(node_count, planted.edges))
   expect sketch.of_tree(tree, List.filled_by(node_count, node => node)) == planted.levels
 
