@@ -1,5 +1,5 @@
-// Runs large graphs of awkward shapes through the package, checks each hierarchy, and prints the
-// times. An argument makes every graph that many times larger.
+// Runs large graphs of awkward shapes through the package, and checks each hierarchy and how long
+// it took. An argument makes every graph that many times larger.
 
 import modular { Graph }
 import ./shapes { Shape }
@@ -20,9 +20,18 @@ fn run(shape: Shape, size: Size) {
 
   nodes = List.filled_by(sample.node_count, node => node)
   if graph.find_splitter(nodes) is not none { panic("the whole graph isn't a module") }
+  ended = Clock.monotonic()
   Console.print(
-    "{shape.name}, {graph.node_count()} nodes, {graph.edge_count()} edges, in ms: build {(built - start).ms()}, decompose {(decomposed - built).ms()}, expand {(expanded - decomposed).ms()}, twins and splitters {(Clock.monotonic() - expanded).ms()}"
+    "{shape.name}, {graph.node_count()} nodes, {graph.edge_count()} edges, in ms: build {(built - start).ms()}, decompose {(decomposed - built).ms()}, expand {(expanded - decomposed).ms()}, twins and splitters {(ended - expanded).ms()}"
   )
+
+  // This allows a microsecond where a fortieth of one is usual, so that a busy machine passes. A
+  // quadratic step still wouldn't. growth.stet has the close limits, but only for counts of work.
+  items = graph.node_count() + graph.edge_count()
+  limit = 1us * items * (F64(graph.node_count()).log2().to_int() else panic("it has nodes"))
+  for time in [built - start, decomposed - built, expanded - decomposed, ended - expanded] {
+    if time > limit { panic("the last graph took too long") }
+  }
 }
 
 fn main() {
