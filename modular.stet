@@ -5,6 +5,7 @@
 pub module
 
 part parts/graph, parts/splitter, parts/twins, parts/path, parts/level, parts/tree, parts/expand
+part parts/nested
 
 import ./engine/nesting { Nesting }
 import ./engine/outline { Outline }

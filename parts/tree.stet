@@ -19,9 +19,10 @@ Tree is Equal
 
 // Finds the hierarchy of a graph's modules, in O((n + m) log n) time for n nodes and m edges.
 pub fn decompose(graph: Graph) -> Tree {
-  // These two hold because each call checks its answer, and would panic before it gave a wrong one.
+  // These hold because each call checks its answer, and would panic before it gave a wrong one.
   claim result.expand() == graph
   claim result.describes(graph)
+  claim result.is_nested()
 
   claim every level in result.levels { level.is_true_of(graph) }
 
@@ -32,6 +33,7 @@ pub fn decompose(graph: Graph) -> Tree {
   }
 
   tree = Tree { root, levels, row, spans }
+  if not tree.passes_nesting_check() { panic("each level is divided among its children") }
   if tree.expand() != graph { panic("a tree expands to the graph that it was made from") }
   tree
 }
