@@ -5,7 +5,7 @@
 pub module
 
 part parts/graph, parts/splitter, parts/twins, parts/path, parts/level, parts/tree, parts/expand
-part parts/nested
+part parts/nested, parts/children
 
 import ./engine/nesting { Nesting }
 import ./engine/outline { Outline }

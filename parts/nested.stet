@@ -22,6 +22,8 @@ pub spec fn Tree.has_parent(self, index: Int) -> Bool {
 }
 
 pub spec fn Tree.is_divided(self, index: Int) -> Bool {
+  opaque
+
   require 0 <= index < @levels.size
 
   children = @levels[index].children

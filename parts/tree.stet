@@ -23,6 +23,7 @@ pub fn decompose(graph: Graph) -> Tree {
   claim result.expand() == graph
   claim result.describes(graph)
   claim result.is_nested()
+  claim every level in result.levels { result.relates_children(level, graph) }
 
   claim every level in result.levels { level.is_true_of(graph) }
 
@@ -35,6 +36,10 @@ pub fn decompose(graph: Graph) -> Tree {
   tree = Tree { root, levels, row, spans }
   if not tree.passes_nesting_check() { panic("each level is divided among its children") }
   if tree.expand() != graph { panic("a tree expands to the graph that it was made from") }
+  prove every index in 0..tree.levels.size { tree.relates_children(tree.levels[index], graph) } by {
+    children_are_related(tree, graph, index)
+  }
+
   tree
 }
 
