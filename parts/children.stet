@@ -18,6 +18,29 @@ pub spec fn Tree.relates_children(self, level: Level, graph: Graph) -> Bool {
   }
 }
 
+// Each representative is the smallest node of its child.
+pub spec fn Tree.is_represented(self, level: Level) -> Bool {
+  every i, child in level.children {
+    @holds(child, level.representatives[i]) and every node: Int {
+      if @holds(child, node) { level.representatives[i] <= node }
+    }
+  }
+}
+
+// Each node of an irreducible level's path is in one of its children, and no child has two.
+pub spec fn Tree.spreads_path(self, level: Level) -> Bool {
+  if level.kind is :irreducible(path) {
+    (every node in path {
+      any child in level.children { @holds(child, node) }
+    })
+      and every child in level.children {
+        every j in 0..4 {
+          every i in 0..j { not (@holds(child, path[i]) and @holds(child, path[j])) }
+        }
+      }
+  }
+}
+
 // The position of the child that holds a node, or -1.
 spec fn Tree.child_with(self, index: Int, node: Int) -> Int {
   require 0 <= index < @levels.size
@@ -136,5 +159,38 @@ proof fn children_are_related(tree: Tree, graph: Graph, index: Int) {
     }
   } by {
     small_graph_decides(tree, graph, index, i, j, a, b)
+  }
+}
+
+proof fn representatives_are_smallest(tree: Tree, index: Int) {
+  require tree.is_nested(), 0 <= index < tree.levels.size
+  decreases tree.levels.size - index
+
+  level = tree.levels[index]
+  claim tree.is_represented(level)
+  claim every node: Int {
+    if tree.holds(:level(index), node) { level.representatives[0] <= node }
+  }
+
+  prove tree.is_divided(index)
+  prove every i, child in level.children {
+    every node: Int {
+      if tree.holds(child, node) { level.representatives[i] <= node }
+    }
+  } by {
+    if child is :level(later) { representatives_are_smallest(tree, later) }
+  }
+}
+
+proof fn path_is_spread(tree: Tree, graph: Graph, index: Int) {
+  require tree.is_nested(), 0 <= index < tree.levels.size, tree.levels[index].is_true_of(graph)
+  claim tree.spreads_path(tree.levels[index])
+
+  level = tree.levels[index]
+  prove tree.is_divided(index)
+  prove every i, child in level.children {
+    every node in level.representatives {
+      tree.holds(child, node) == (node == level.representatives[i])
+    }
   }
 }

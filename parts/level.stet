@@ -33,6 +33,7 @@ pub type Level {
 }
   claim @children.size >= 2
   claim @representatives.size == @children.size and @quotient.node_count() == @children.size
+  claim is_ascending(@representatives)
   // The mark is true of the small graph.
   claim (@kind is :linked) == @quotient.is_complete()
   claim (@kind is :unlinked) == @quotient.is_edgeless()

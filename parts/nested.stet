@@ -43,8 +43,17 @@ pub spec fn Tree.is_divided(self, index: Int) -> Bool {
     })
     // Each child has its representative, and is a node or a later level.
     and every i, child in children {
-      @holds(child, representatives[i]) and @is_below(child, index)
+      @is_below(child, index)
+        and @holds(child, representatives[i])
+        and @passes_up(child, representatives[i])
     }
+}
+
+// A child that's a level is represented as its own first child is.
+pub spec fn Tree.passes_up(self, part: Part, representative: Int) -> Bool {
+  if part is :level(index) {
+    @levels.get(index) is some(level) and level.representatives[0] == representative
+  }
 }
 
 pub spec fn Tree.is_below(self, part: Part, index: Int) -> Bool {
@@ -124,11 +133,18 @@ fn Tree.passes_division_check(self, index: Int, places: [Int]) -> Bool {
     }
 
     invariant every i in 0..done {
-      @holds(level.children[i], level.representatives[i]) and @is_below(level.children[i], index)
+      @holds(level.children[i], level.representatives[i])
+        and @is_below(level.children[i], index)
+        and @passes_up(level.children[i], level.representatives[i])
     }
 
     span = @span_below(child, index, places) else return false
-    if span.start != end or @row[span.start] != level.representatives[done] { return false }
+    representative = level.representatives[done]
+    if span.start != end or @row[span.start] != representative { return false }
+    if child is :level(later) and @levels[later].representatives[0] != representative {
+      return false
+    }
+
     end = span.end
   }
 

@@ -24,6 +24,7 @@ pub fn decompose(graph: Graph) -> Tree {
   claim result.describes(graph)
   claim result.is_nested()
   claim every level in result.levels { result.relates_children(level, graph) }
+  claim every level in result.levels { result.is_represented(level) and result.spreads_path(level) }
 
   claim every level in result.levels { level.is_true_of(graph) }
 
@@ -36,7 +37,11 @@ pub fn decompose(graph: Graph) -> Tree {
   tree = Tree { root, levels, row, spans }
   if not tree.passes_nesting_check() { panic("each level is divided among its children") }
   if tree.expand() != graph { panic("a tree expands to the graph that it was made from") }
-  prove every index in 0..tree.levels.size { tree.relates_children(tree.levels[index], graph) } by {
+  prove every index, level in tree.levels {
+    tree.relates_children(level, graph) and tree.is_represented(level) and tree.spreads_path(level)
+  } by {
+    representatives_are_smallest(tree, index)
+    path_is_spread(tree, graph, index)
     children_are_related(tree, graph, index)
   }
 
@@ -53,6 +58,7 @@ pub fn Tree.members(self, part: Part) -> List<Int> {
   }
 
   claim every node: Int { result.has(node) == @holds(part, node) }
+  claim result.is_sorted()
 
   match part {
     :node(node) => [node]
