@@ -5,8 +5,9 @@
 pub module
 
 part parts/graph, parts/splitter, parts/twins, parts/path, parts/level, parts/tree, parts/expand
-part parts/nested, parts/children
+part parts/nested, parts/children, parts/irreducible
 
 import ./engine/nesting { Nesting }
 import ./engine/outline { Outline }
 import ./engine/partition { Span }
+import ./engine/sieve { Sieve }

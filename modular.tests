@@ -1,5 +1,9 @@
 // Tests of private steps. Those in tests/ use the package as its callers do.
 
+import random
+import ./tests/irreducible { Pattern }
+import ./tests/model
+
 fn level_of(graph: Graph, nodes: [Int]) -> Level {
   Level(graph, nodes.map(node => Part.node(node)), nodes)
 }
@@ -54,4 +58,46 @@ test "a tree whose levels don't nest fails its check" {
   }
 
   expect not tree.passes_nesting_check()
+}
+
+// Every path of the graph, in both directions.
+fn four_paths(graph: Graph) -> List<FourPath> {
+  var paths = List<FourPath>()
+  for b in 0..graph.node_count() {
+    for c in graph.neighbors(b) {
+      for a in graph.neighbors(b).filter(node => not graph.are_linked(node, c)) {
+        for d in graph.neighbors(c).filter(node => not graph.are_linked(node, b)) {
+          if not graph.are_linked(a, d) { paths.push([a, b, c, d]) }
+        }
+      }
+    }
+  }
+
+  paths
+}
+
+test "a graph of up to six nodes passes as irreducible exactly if it is, from any of its paths" {
+  set_time_limit(120s)
+  model.each_graph(6, plain => {
+    graph = Graph.from_edges(plain.node_count, plain.edges)
+    is_irreducible = plain.modules().size == plain.node_count + 1
+    for path in four_paths(graph) {
+      expect graph.passes_irreducible_check(path) == is_irreducible
+    }
+  })
+}
+
+test "a wide graph with one pair of twins doesn't pass as irreducible" (
+  pattern: Pattern,
+  seed: u32,
+) {
+  var rng = random.new(seed), edges = irreducible.edges(pattern, 120, edit rng)
+  graph = Graph.from_edges(120, edges)
+  path = graph.find_four_path() else panic("an irreducible graph has a four-node path")
+  expect graph.passes_irreducible_check(path)
+
+  original = if rng.below(2) == 0 { path[rng.below(4)] } else { rng.below(120) }
+  for neighbor in graph.neighbors(original) { edges.push((neighbor, 120)) }
+  if rng.below(2) == 0 { edges.push((original, 120)) }
+  expect not Graph.from_edges(121, edges).passes_irreducible_check(path)
 }

@@ -40,6 +40,12 @@ pub fn Partition.new(node_count: Size) -> Partition {
 
 pub fn Partition.place_of(self, node: Int) -> Size { @seats[node].place }
 
+// Parts are numbered from 0 as they're made. In a split, the nodes that were listed get a new
+// number.
+pub fn Partition.part_of(self, node: Int) -> Size { @seats[node].part }
+
+pub fn Partition.part_count(self) -> Size { @parts.size }
+
 // The span of the part that covers a place.
 pub fn Partition.part_at(self, place: Size) -> Span { @parts[@seats[@row[place]].part].span }
 

@@ -37,6 +37,7 @@ pub type Level {
   // The mark is true of the small graph.
   claim (@kind is :linked) == @quotient.is_complete()
   claim (@kind is :unlinked) == @quotient.is_edgeless()
+  claim if @kind is :irreducible(_) { @children.size >= 4 and @quotient.is_irreducible() }
 
 // The mark and the small graph are read from the graph itself, and not taken from the refinement.
 fn Level.new(graph: Graph, take children: List<Part>, take representatives: List<Int>) -> Level {
@@ -52,6 +53,7 @@ fn Level.new(graph: Graph, take children: List<Part>, take representatives: List
     :unlinked
   } else {
     [a, b, c, d] = quotient.find_four_path() else panic("an irreducible graph has a four-node path")
+    if not quotient.passes_irreducible_check([a, b, c, d]) { panic("no module was missed") }
     :irreducible([representatives[a], representatives[b], representatives[c], representatives[d]])
   }
 
