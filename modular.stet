@@ -5,7 +5,7 @@
 pub module
 
 part parts/graph, parts/splitter, parts/twins, parts/path, parts/level, parts/tree, parts/expand
-part parts/nested, parts/children, parts/irreducible
+part parts/nested, parts/children, parts/irreducible, parts/whole, proofs/whole
 
 import ./engine/nesting { Nesting }
 import ./engine/outline { Outline }

@@ -101,3 +101,14 @@ test "a wide graph with one pair of twins doesn't pass as irreducible" (
   if rng.below(2) == 0 { edges.push((original, 120)) }
   expect not Graph.from_edges(121, edges).passes_irreducible_check(path)
 }
+
+test "a level that's just more of its parent fails the check of marks, and no other" {
+  graph = Graph.from_rule(3, (_, _) => true)
+  var tree = decompose(graph)
+  expect tree.passes_alternation_check()
+
+  tree.levels = [Level(graph, [:node(0), :level(1)], [0, 1]), level_of(graph, [1, 2])]
+  tree.spans.push(Span { start: 1, end: 3 })
+  expect tree.passes_nesting_check() and tree.expand() == graph
+  expect not tree.passes_alternation_check()
+}

@@ -23,6 +23,7 @@ pub fn decompose(graph: Graph) -> Tree {
   claim result.expand() == graph
   claim result.describes(graph)
   claim result.is_nested()
+  claim result.is_whole(graph) and result.shows_all_modules(graph)
   claim every level in result.levels { result.relates_children(level, graph) }
   claim every level in result.levels { result.is_represented(level) and result.spreads_path(level) }
 
@@ -36,7 +37,9 @@ pub fn decompose(graph: Graph) -> Tree {
 
   tree = Tree { root, levels, row, spans }
   if not tree.passes_nesting_check() { panic("each level is divided among its children") }
+  if not tree.passes_alternation_check() { panic("no level is just more of its parent") }
   if tree.expand() != graph { panic("a tree expands to the graph that it was made from") }
+  proof hierarchy_is_whole(tree, graph)
   prove every index, level in tree.levels {
     tree.relates_children(level, graph) and tree.is_represented(level) and tree.spreads_path(level)
   } by {
