@@ -5,7 +5,8 @@
 pub module
 
 part parts/graph, parts/splitter, parts/twins, parts/path, parts/level, parts/tree, parts/expand
-part parts/nested, parts/children, parts/irreducible, parts/whole, proofs/whole
+part parts/nested, parts/children, parts/irreducible, parts/whole, parts/renumbering
+part proofs/whole, proofs/renumbering
 
 import ./engine/nesting { Nesting }
 import ./engine/outline { Outline }

@@ -41,8 +41,16 @@ pub spec fn Tree.spreads_path(self, level: Level) -> Bool {
   }
 }
 
+// The nodes a and b are in different children of the level.
+pub spec fn Tree.separates(self, index: Int, a: Int, b: Int) -> Bool {
+  0 <= index < @levels.size
+    and @holds(:level(index), a)
+    and @holds(:level(index), b)
+    and @child_with(index, a) != @child_with(index, b)
+}
+
 // The position of the child that holds a node, or -1.
-spec fn Tree.child_with(self, index: Int, node: Int) -> Int {
+pub spec fn Tree.child_with(self, index: Int, node: Int) -> Int {
   require 0 <= index < @levels.size
 
   @levels[index].children.find_where(child => @holds(child, node)) else -1

@@ -194,7 +194,8 @@ fn Tree.passes_parent_check(self) -> Bool {
   @levels.size <= next
 }
 
-spec fn are_inverse(row: [Int], places: [Int]) -> Bool {
+// Each list has the numbers below its size once each, and says where they are in the other.
+pub spec fn are_inverse(row: [Int], places: [Int]) -> Bool {
   places.size == row.size and every at in 0..row.size {
     0 <= row[at] < row.size
       and places[row[at]] == at

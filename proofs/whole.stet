@@ -12,14 +12,6 @@ spec fn Tree.is_checked(self, graph: Graph) -> Bool {
   @is_nested() and @describes(graph) and @alternates()
 }
 
-// The nodes a and b are in different children of the level.
-spec fn Tree.separates(self, index: Int, a: Int, b: Int) -> Bool {
-  0 <= index < @levels.size
-    and @holds(:level(index), a)
-    and @holds(:level(index), b)
-    and @child_with(index, a) != @child_with(index, b)
-}
-
 // The positions of the children that have a node of the set.
 spec fn Tree.children_met(self, level: Level, members: [Int]) -> List<Int> {
   claim result.size <= level.children.size
@@ -200,7 +192,7 @@ proof fn cut_level_is_even(
 }
 
 proof fn mark_decides(tree: Tree, graph: Graph, index: Int, a: Int, b: Int) {
-  require tree.is_checked(graph), tree.separates(index, a, b)
+  require tree.is_nested(), tree.describes(graph), tree.separates(index, a, b)
 
   kind = tree.levels[index].kind
   claim kind is :irreducible(_) or graph.has_edge(a, b) == (kind is :linked)
