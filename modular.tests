@@ -5,7 +5,12 @@ import ./tests/irreducible { Pattern }
 import ./tests/model
 
 fn level_of(graph: Graph, nodes: [Int]) -> Level {
-  Level(graph, nodes.map(node => Part.node(node)), nodes)
+  level_with(graph, nodes.map(node => Part.node(node)), nodes)
+}
+
+fn level_with(graph: Graph, children: [Part], representatives: [Int]) -> Level {
+  var positions = List.filled(graph.node_count(), 0)
+  Level(graph, children, representatives, edit positions)
 }
 
 test "a level's mark and small graph come from the edges among its representatives" {
@@ -107,7 +112,7 @@ test "a level that's just more of its parent fails the check of marks, and no ot
   var tree = decompose(graph)
   expect tree.passes_alternation_check()
 
-  tree.levels = [Level(graph, [:node(0), :level(1)], [0, 1]), level_of(graph, [1, 2])]
+  tree.levels = [level_with(graph, [:node(0), :level(1)], [0, 1]), level_of(graph, [1, 2])]
   tree.spans.push(Span { start: 1, end: 3 })
   expect tree.passes_nesting_check() and tree.expand() == graph
   expect not tree.passes_alternation_check()

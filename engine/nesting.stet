@@ -28,6 +28,11 @@ pub fn Nesting.of(graph: Graph) -> Nesting {
   }
 
   while pending.pop() is some(next) {
+    if next.span.size() == 1 {
+      nesting.node_parents[refiner.partition.row[next.span.start]] = next.parent
+      continue
+    }
+
     center = refiner.refine(graph, next.span)
     rings = rings_around(graph, refiner.partition, next.span, center)
     var parent = next.parent
@@ -91,7 +96,7 @@ fn next_ring(graph: Graph, partition: Partition, whole: Span, inner: Span) -> Sp
   var ring = inner, done = inner
   if is_left_next(graph, partition, whole, inner) { ring.start -= 1 } else { ring.end += 1 }
 
-  while done != ring {
+  while done != ring and ring != whole {
     part = partition.part_at(if done.start > ring.start { done.start - 1 } else { done.end })
     done = cover(done, part)
     ring = cover(ring, part)

@@ -65,6 +65,7 @@ pub fn Partition.split(edit self, nodes: [Int], region: Span, side: Side, edit c
 fn Partition.gather(edit self, node: Int, side: Side) {
   seat = @seats[node]
   edit part = @parts[seat.part]
+  if part.span.size() == 1 { return }  // It can't be split, and most parts end up like this.
   if part.moved == 0 { @touched.push(seat.part) }
   place = match side {
     :left => part.span.start + part.moved

@@ -40,13 +40,20 @@ pub type Level {
   claim if @kind is :irreducible(_) { @children.size >= 4 and @quotient.is_irreducible() }
 
 // The mark and the small graph are read from the graph itself, and not taken from the refinement.
-fn Level.new(graph: Graph, take children: List<Part>, take representatives: List<Int>) -> Level {
+// `positions` is room to work in, with an entry for each node. All the levels share it, so that a
+// small one doesn't take O(n) time.
+fn Level.new(
+  graph: Graph,
+  take children: List<Part>,
+  take representatives: List<Int>,
+  edit positions: [Int],
+) -> Level {
   require children.size >= 2, representatives.size == children.size
   require every node in representatives { 0 <= node < graph.node_count() }
   require every i in 1..representatives.size { representatives[i - 1] < representatives[i] }
   claim result.is_true_of(graph)
 
-  quotient = graph.induced(representatives)
+  quotient = graph.induced(representatives, edit positions)
   kind: Kind = if quotient.has_all_edges() {
     :linked
   } else if quotient.has_no_edges() {
@@ -61,17 +68,23 @@ fn Level.new(graph: Graph, take children: List<Part>, take representatives: List
 }
 
 // The graph on just these nodes, which are numbered by their positions.
-fn Graph.induced(self, nodes: [Int]) -> Graph {
+fn Graph.induced(self, nodes: [Int], edit positions: [Int]) -> Graph {
   proved require is_ascending(nodes)
   claim result.is_induced(self, nodes)
 
-  Graph { rows: nodes.map(node => @neighbors_among(node, nodes)) }
+  for at, node in nodes {
+    invariant locates(positions, nodes[..at])
+
+    positions[node] = at
+  }
+
+  Graph { rows: nodes.map(node => @neighbors_among(node, nodes, positions)) }
 }
 
 // The positions of a node's neighbors in a list. It goes through the shorter of the two lists,
 // since a node with many neighbors may represent a long chain of small levels.
-fn Graph.neighbors_among(self, node: Int, nodes: [Int]) -> List<Int> {
-  proved require is_ascending(nodes)
+fn Graph.neighbors_among(self, node: Int, nodes: [Int], positions: [Int]) -> List<Int> {
+  proved require is_ascending(nodes), locates(positions, nodes)
   claim is_ascending(result)
   claim every at: Int {
     result.has(at) == (0 <= at < nodes.size and @has_edge(node, nodes[at]))
@@ -90,7 +103,8 @@ fn Graph.neighbors_among(self, node: Int, nodes: [Int]) -> List<Int> {
         found.has(at) == (0 <= at < nodes.size and neighbors[..done].has(nodes[at]))
       }
 
-      if position_in(nodes, neighbor) is some(at) { found.push(at) }
+      at = positions[neighbor]
+      if nodes.get(at) == neighbor { found.push(at) }
     }
   }
 
@@ -147,4 +161,9 @@ pub spec fn Graph.is_edgeless(self) -> Bool {
   every a in 0..@node_count() {
     every b in 0..@node_count() { not @has_edge(a, b) }
   }
+}
+
+// The entries of other nodes may be left from earlier levels.
+spec fn locates(positions: [Int], nodes: [Int]) -> Bool {
+  every at, node in nodes { positions.get(node) == at }
 }

@@ -30,9 +30,10 @@ pub fn decompose(graph: Graph) -> Tree {
   claim every level in result.levels { level.is_true_of(graph) }
 
   Outline { root, families, spans, row } = Outline.of(Nesting.of(graph))
-  var levels = List<Level>()
+  var levels = List<Level>(), positions = List.filled(graph.node_count(), 0)
   for family in take families {
-    levels.push(Level(graph, take family.children, take family.representatives))
+    // allow(slow-guard): nothing is proved of the outline, and this reads each family just once.
+    levels.push(Level(graph, take family.children, take family.representatives, edit positions))
   }
 
   tree = Tree { root, levels, row, spans }
