@@ -12,7 +12,8 @@
 4. The hierarchy is whole: its levels are exactly the modules of two or more nodes that cut across no other module.
 5. Each level's mark is true, and its small graph shows how its children really relate.
 6. Each irreducible level comes with four nodes that really form a path, with no shortcut.
-7. Nodes are listed as twins exactly when every other node treats them alike.
+7. Nodes are listed as twins exactly when every other node treats them alike, and no node is in two groups.
+8. A level's members are exactly those of its children, and no two children share a node.
 
 ## Other rules
 - The empty set counts as a module, as do a single node and the whole graph.

@@ -48,25 +48,40 @@ A level has:
 
 The graph's modules are the single nodes, the levels, and any set of the children of one linked or unlinked level.
 
-Decomposing takes O((n + m) log n) time and O(n + m) memory for n nodes and m edges, and doesn't recurse, so the tree can be of any depth. In test/large.stet at ten times its usual size, a random graph with a million nodes and five million edges took about 5 seconds, and the whole run took under 700 MB.
+Decomposing takes O((n + m) log n) time and O(n + m) memory for n nodes and m edges, and doesn't recurse, so the tree can be of any depth. In test/large.stet at ten times its usual size, a random graph with a million nodes and five million edges took about 4 seconds, and the whole run took under 700 MB.
 
 ## What's proved
 These hold for every call that returns.
 - `from_edges` accepts exactly the lists whose edges each join two different nodes of the graph, and the graph has those edges and no others.
+- `from_rule` links exactly the pairs that its rule accepts, and fails only if the rule does. The proof leaves out a rule that edits something or uses a port.
+- `edges` lists each edge once, and `neighbors` each neighbor once, in ascending order.
 - `find_splitter` accepts a set exactly when it's a module. A rejection names a node outside the set that's linked to one named member and not to the other.
-- Any two nodes in a group of twins are treated alike by every other node, and any two such nodes share a group.
+- Any two nodes in a group of twins are treated alike by every other node, and any two such nodes share a group. No node is in two groups, so none is listed twice or in part. The groups are in order of their smallest nodes.
 - The order of the edges, their direction and any repeats make no difference to the tree.
 - A level's small graph has exactly the edges that its representatives have among themselves. The level is marked linked exactly when that's all of the possible edges, and unlinked exactly when it's none.
 - An irreducible level's path runs through four of its representatives, and is a real path of the graph with no shortcut.
 - `expand` links two nodes exactly when some level's small graph links the children that they're in.
 
 ## What's checked on every call
-Expanding the tree gives exactly the original graph. `decompose` tests that before it returns, and would panic before it gave a tree that failed.
+The partition refinement isn't proved. Instead `decompose` checks its answer in four ways, and would panic before it gave a tree that failed:
+- The levels nest.
+- The tree expands to the graph.
+- Each irreducible level's small graph has no module but its single nodes and the whole.
+- No linked or unlinked level has a child with the same mark.
+
+It's proved that a tree which passes those checks is right, for a graph of any size. So all of this is true of any tree that you're given:
+- Expanding it gives exactly the original graph.
+- The root has all the nodes. A level's members are exactly those of its children, and no two children share a node. Each representative is its child's smallest node, and the children are in that order.
+- Where a level's small graph has an edge, every node of one child is linked to every node of the other, and where it has none, no node is. So the mark is true of the whole children. An irreducible level's path visits four different children.
+- The hierarchy is whole. Its levels are exactly the modules of two or more nodes that cut across no other. A set of two or more nodes is a module exactly when it's a level, or some of the children of one linked or unlinked level.
+- If you renumber the nodes, you get the same levels, with the same members, children and marks.
+
+The claims are on `decompose`, in parts/tree.stet, and the last is in parts/renumbering.stet.
 
 ## What's only tested
-- The partition refinement itself: that the levels are exactly the modules that cut across no other, that they nest as the tree says, and that an irreducible level has no smaller grouping of its children.
-- That renumbering the nodes changes only the order of siblings.
-- That `decompose` never panics, which includes finding a path for each irreducible level.
-- That each representative is its child's smallest node, that no node is in two groups of twins, the order of the lists that are returned, `from_rule` and `edge_count`.
-
-The hierarchy is compared with a brute-force model on every graph of up to six nodes, and with random planted hierarchies of up to 120. The time bound isn't proved. test/large.stet runs large, dense and deep graphs.
+- **That `decompose` returns.** A bug in the refinement, in the search for a path or in a check would show as a panic or a hang, and no proof rules those out. The tests compare its tree with:
+  - a brute-force model, on every graph of up to six nodes
+  - a plain decomposition, on random conflict graphs of 120 to 180 nodes and their complements
+  - planted hierarchies of up to 350 nodes, whose irreducible levels have up to 200 children
+- **The time and memory bounds.** test/growth.stet counts both for twelve awkward shapes, each numbered in three ways. It fails if the work for each (n + m) log n rises on a graph 64 times as large, if the memory for each n + m rises by over a quarter, or if either passes a fixed limit. test/large.stet runs those shapes with 100,000 nodes or more edges than that, under a loose limit on the clock.
+- That the other calls never panic on valid input, that `from_rule` asks about each pair just once, that levels are numbered breadth first, which node a `Problem` names, and `edge_count`.
