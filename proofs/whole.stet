@@ -302,6 +302,7 @@ proof fn level_is_strong(tree: Tree, graph: Graph, index: Int, members: List<Int
         or graph.has_edge(outsider, member) == graph.has_edge(outsider, members[0])
     }
   } by {
+    prove members.has(members[0]) and tree.holds(:level(index), members[0])
     level_looks_alike(tree, graph, index, outsider, member, members[0])
   }
 
@@ -426,6 +427,30 @@ proof fn module_is_shown(tree: Tree, graph: Graph, members: List<Int>) {
   if level.kind is :irreducible(_) { module_meets_all_children(tree, graph, index, members, a, b) }
 }
 
+spec fn Tree.nodes_in(self, this: Part, that: Part) -> List<Int> {
+  opaque
+
+  claim result.size <= @node_count()
+  claim every node: Int {
+    result.has(node) == (0 <= node < @node_count() and (@holds(this, node) or @holds(that, node)))
+  }
+
+  range_list(0, @node_count()).filter(node => @holds(this, node) or @holds(that, node))
+}
+
+proof fn two_children_are_a_union(tree: Tree, index: Int, i: Int, j: Int) {
+  require tree.is_nested(), 0 <= index < tree.levels.size
+
+  children = tree.levels[index].children
+
+  require 0 <= i < children.size, 0 <= j < children.size
+
+  claim tree.is_union_of_children(index, tree.nodes_in(children[i], children[j]))
+
+  prove tree.is_divided(index)
+  holds_only_nodes(tree, index)
+}
+
 // If it left out a child, that child and one of its own would be a module that cuts across it.
 proof fn strong_module_is_level(tree: Tree, graph: Graph, members: List<Int>) {
   require tree.is_checked(graph), graph.is_group(members), graph.is_strong(members)
@@ -447,13 +472,8 @@ proof fn strong_module_is_level(tree: Tree, graph: Graph, members: List<Int>) {
     finds_child(tree, index, node)
     (own, far) =
       (level.children[tree.child_with(index, a)], level.children[tree.child_with(index, node)])
-    other = range_list(0, graph.node_count())
-      .filter(any_node => tree.holds(own, any_node) or tree.holds(far, any_node))
-    prove every any_node: Int {
-      other.has(any_node) == (tree.holds(own, any_node) or tree.holds(far, any_node))
-    }
-
-    prove tree.is_union_of_children(index, other)
+    other = tree.nodes_in(own, far)
+    two_children_are_a_union(tree, index, tree.child_with(index, a), tree.child_with(index, node))
     union_is_module(tree, graph, index, other)
     prove other.has(a) and other.has(node) and not other.has(b)
     prove graph.is_group(other) and cut_across(members, other)
