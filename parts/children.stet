@@ -73,8 +73,6 @@ proof fn finds_child(tree: Tree, index: Int, node: Int) {
   at = tree.child_with(index, node)
   claim 0 <= at < children.size and tree.holds(children[at], node)
   claim every other in 0..children.size { other == at or not tree.holds(children[other], node) }
-
-  prove tree.is_divided(index)
 }
 
 proof fn finds_parent(tree: Tree, index: Int) {
@@ -83,10 +81,6 @@ proof fn finds_parent(tree: Tree, index: Int) {
   parent = tree.parent_of(index)
   claim 0 <= parent < index and tree.levels[parent].children.has(:level(index))
   claim tree.is_within(:level(index), :level(parent))
-
-  prove tree.has_parent(index)
-  prove 0 <= parent < index
-  prove tree.is_divided(parent)
 }
 
 proof fn holds_only_nodes(tree: Tree, index: Int) {
@@ -96,10 +90,7 @@ proof fn holds_only_nodes(tree: Tree, index: Int) {
     if tree.holds(:level(index), node) { 0 <= node < tree.node_count() }
   }
 
-  if index > 0 {
-    finds_parent(tree, index)
-    holds_only_nodes(tree, tree.parent_of(index))
-  }
+  if index > 0 { holds_only_nodes(tree, tree.parent_of(index)) }
 }
 
 // If two levels share a node, the later one is inside a single child of the earlier.
@@ -134,7 +125,6 @@ proof fn small_graph_decides(tree: Tree, graph: Graph, index: Int, i: Int, j: In
 
   claim graph.has_edge(a, b) == level.quotient.has_edge(i, j)
 
-  prove tree.holds(:level(index), a) and tree.holds(:level(index), b)
   holds_only_nodes(tree, index)
   finds_child(tree, index, a)
   finds_child(tree, index, b)
@@ -143,7 +133,6 @@ proof fn small_graph_decides(tree: Tree, graph: Graph, index: Int, i: Int, j: In
     if other != index { not tree.joins(tree.levels[other], a, b) }
   } by {
     prove tree.holds(:level(other), a) and tree.holds(:level(other), b)
-    finds_child(tree, other, a)
     finds_child(tree, other, b)
     if other < index { later_level_is_inside(tree, other, index, a) }
     if index < other { later_level_is_inside(tree, index, other, a) }

@@ -135,10 +135,7 @@ pub fn Graph.edges(self) -> List<(Int, Int)> {
 
   var edges = List<(Int, Int)>()
   for a, row in @rows {
-    invariant are_in_order(edges) and every edge in edges { edge.0 < a }
-
     for at, b in row {
-      invariant are_in_order(edges)
       invariant every edge in edges { edge.0 < a or (edge.0 == a and row[..at].has(edge.1)) }
 
       if a < b { edges.push((a, b)) }

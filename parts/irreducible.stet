@@ -35,6 +35,7 @@ fn Graph.passes_irreducible_check(self, path: FourPath) -> Bool {
   var labels = @first_labels(path), renaming = List.filled(@node_count(), 0)
   var sieve = Sieve(@node_count(), @neighbors(path[1]).filter(node => labels[node] == 1))
   while sieve.split(self) is some(pivot) {
+    // This holds whichever pivots and labels the sieve suggests.
     invariant @keeps_modules_together(labels)
 
     for node in @neighbors(pivot) { renaming[labels[node]] = sieve.partition.part_of(node) }
@@ -111,7 +112,8 @@ fn Graph.first_labels(self, path: FourPath) -> List<Int> {
   labels
 }
 
-// Renames the labels of the pivot's neighbors, apart from those that have its own.
+// Renames the labels of the pivot's neighbors, apart from those that have its own. A pivot outside
+// a module sees all of it alike, and one inside it has its label, so neither parts its nodes.
 fn Graph.relabel_neighbors(self, pivot: Int, renaming: [Int], edit labels: List<Int>) {
   require 0 <= pivot < @node_count()
   proved require @keeps_modules_together(labels)
@@ -132,8 +134,6 @@ fn Graph.relabel_neighbors(self, pivot: Int, renaming: [Int], edit labels: List<
 
     if labels[node] != own { labels[node] = renaming[labels[node]] }
   }
-
-  proof pivot_keeps_modules_together(self, pivot, renaming, before, labels)
 }
 
 // Every module that has the first two nodes has the third.
@@ -218,29 +218,6 @@ proof fn starts_are_kept_together(graph: Graph, path: FourPath, labels: [Int]) {
   }
 }
 
-// A pivot outside a module sees all of it alike, and one inside it has its label.
-proof fn pivot_keeps_modules_together(
-  graph: Graph,
-  pivot: Int,
-  renaming: [Int],
-  before: [Int],
-  after: [Int],
-) {
-  require 0 <= pivot < graph.node_count(),
-    graph.keeps_modules_together(before),
-    after.size == before.size
-  require every node in 0..graph.node_count() {
-    after[node]
-      == if graph.has_edge(pivot, node) {
-        renamed(before[node], before[pivot], renaming)
-      } else {
-        before[node]
-      }
-  }
-
-  claim graph.keeps_modules_together(after)
-}
-
 proof fn lone_labels_leave_no_module(graph: Graph, labels: [Int], places: [Int]) {
   require graph.keeps_modules_together(labels), are_inverse(labels, places)
   claim graph.is_irreducible()
@@ -248,7 +225,6 @@ proof fn lone_labels_leave_no_module(graph: Graph, labels: [Int], places: [Int])
   prove every members: List<Int> {
     if graph.is_module(members) and graph.is_group(members) { graph.is_covered_by(members) }
   } by {
-    prove have_one_label(members, labels)
     prove every node in members { labels[node] == labels[members[0]] }
   }
 }

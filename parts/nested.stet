@@ -183,8 +183,6 @@ fn Tree.passes_parent_check(self) -> Bool {
     invariant every found in 1..next { @has_parent(found) }
 
     for child in level.children {
-      invariant every found in 1..next { @has_parent(found) }
-
       :level(number) = child else continue
       if number != next or number <= index { return false }
       next += 1

@@ -11,7 +11,6 @@ pub proof fn numbering_is_ignored(this: Graph, that: Graph, numbers: [Int], back
   }
 
   if decompose(this) returns these and decompose(that) returns those {
-    renumbering_reverses(this, that, numbers, back)
     levels_are_matched(this, that, these, those, numbers, back)
     levels_are_matched(that, this, those, these, back, numbers)
   }

@@ -36,12 +36,6 @@ proof fn module_is_carried(
 
   renumbering_reverses(this, that, numbers, back)
   prove every node in members { image.has(numbers[node]) }
-  prove every outsider in 0..back.size {
-    every node in image {
-      image.has(outsider)
-        or that.has_edge(outsider, node) == this.has_edge(back[outsider], members[0])
-    }
-  }
 }
 
 proof fn strength_is_carried(
@@ -61,7 +55,6 @@ proof fn strength_is_carried(
   prove every other: List<Int> {
     if that.is_group(other) and that.is_module(other) { not cut_across(image, other) }
   } by {
-    module_is_carried(that, this, back, numbers, other)
     source = carried(other, numbers)
     prove every node in 0..back.size { source.has(back[node]) == other.has(node) }
     prove cut_across(members, source)
@@ -126,8 +119,6 @@ proof fn representatives_are_separated(tree: Tree, index: Int, i: Int, j: Int) {
   claim tree.child_with(index, nodes[i]) == i and tree.child_with(index, nodes[j]) == j
 
   prove tree.is_divided(index)
-  finds_child(tree, index, nodes[i])
-  finds_child(tree, index, nodes[j])
 }
 
 // Two nodes are separated by the smallest level that has both.
@@ -136,8 +127,6 @@ proof fn separating_level_is_smallest(tree: Tree, index: Int, other: Int, a: Int
   require tree.holds(:level(other), a), tree.holds(:level(other), b)
   claim tree.is_within(:level(index), :level(other))
 
-  finds_child(tree, index, b)
-  prove tree.is_divided(other)
   if index < other { later_level_is_inside(tree, index, other, a) }
   if other < index { later_level_is_inside(tree, other, index, a) }
 }
@@ -161,17 +150,14 @@ proof fn separation_is_carried(
   claim those.separates(at, numbers[a], numbers[b])
 
   finds_child(those, at, numbers[a])
-  finds_child(those, at, numbers[b])
   own = those.child_with(at, numbers[a])
   if own == those.child_with(at, numbers[b]) and those.levels[at].children[own] is :level(child) {
     prove those.is_divided(at)
-    renumbering_reverses(this, that, numbers, back)
     finds_counterpart(that, this, those, these, back, numbers, child)
     separating_level_is_smallest(these, index, those.counterpart(child, these, back), a, b)
     far = if own == 0 { 1 } else { 0 }
     node = those.levels[at].representatives[far]
     representatives_are_separated(those, at, own, far)
-    finds_child(those, at, node)
     holds_only_nodes(those, at)
     prove these.holds(:level(index), back[node]) and not those.holds(:level(child), node)
   }
@@ -195,7 +181,6 @@ proof fn mark_is_carried(
   (level, counterpart) = (these.levels[index], those.levels[at])
   claim level.kind is :irreducible(_) or counterpart.kind == level.kind
 
-  renumbering_reverses(this, that, numbers, back)
   holds_only_nodes(those, at)
   prove every i in 0..counterpart.children.size {
     every j in 0..counterpart.children.size {
@@ -206,8 +191,6 @@ proof fn mark_is_carried(
   } by {
     (a, b) = (counterpart.representatives[i], counterpart.representatives[j])
     representatives_are_separated(those, at, i, j)
-    finds_child(those, at, a)
-    finds_child(those, at, b)
     small_graph_decides(those, that, at, i, j, a, b)
     mark_decides(these, this, index, back[a], back[b])
   }
@@ -224,7 +207,6 @@ proof fn levels_are_matched(
   require is_renumbered(this, that, numbers, back), these.decomposes(this), those.decomposes(that)
   claim these.is_matched_in(those, numbers)
 
-  renumbering_reverses(this, that, numbers, back)
   prove every index, level in these.levels {
     at = these.counterpart(index, those, numbers)
     0 <= at < those.levels.size
@@ -258,7 +240,6 @@ proof fn levels_are_matched(
       }
     }
 
-    prove those.has_same_children(found, these, index, back)
     mark_is_carried(this, that, these, those, numbers, back, index, found)
     mark_is_carried(that, this, those, these, back, numbers, found, index)
   }

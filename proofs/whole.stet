@@ -47,10 +47,8 @@ proof fn level_looks_alike(tree: Tree, graph: Graph, index: Int, outsider: Int, 
   finds_parent(tree, index)
   parent = tree.parent_of(index)
   if tree.holds(:level(parent), outsider) {
-    finds_child(tree, parent, outsider)
     finds_child(tree, parent, a)
     (far, own) = (tree.child_with(parent, outsider), tree.child_with(parent, a))
-    prove tree.levels[parent].children[own] == :level(index)
     small_graph_decides(tree, graph, parent, far, own, outsider, a)
     small_graph_decides(tree, graph, parent, far, own, outsider, b)
   } else {
@@ -63,8 +61,6 @@ proof fn irreducible_covers(graph: Graph, members: List<Int>, a: Int, b: Int) {
   require every node in members { 0 <= node < graph.node_count() }
   require members.has(a), members.has(b), a != b
   claim graph.is_covered_by(members)
-
-  prove graph.is_group(members)
 }
 
 // Otherwise the other nodes would be a module.
@@ -100,8 +96,6 @@ proof fn module_meets_all_children(
   claim every child in level.children { tree.meets(child, members) }
 
   level_facts(tree, graph, index)
-  finds_child(tree, index, a)
-  finds_child(tree, index, b)
   met = tree.children_met(level, members)
   prove every outsider in 0..level.children.size {
     every at in met {
@@ -114,7 +108,6 @@ proof fn module_meets_all_children(
     prove tree.holds(:level(index), level.representatives[outsider])
   }
 
-  prove level.quotient.is_module(met)
   irreducible_covers(level.quotient, met, tree.child_with(index, a), tree.child_with(index, b))
 }
 
@@ -151,12 +144,8 @@ proof fn cut_level_is_even(
     prove graph.has_edge(node, beyond) == are_linked
   }
 
-  finds_child(tree, index, common)
   finds_child(tree, index, left_out)
   (own, far) = (tree.child_with(index, common), tree.child_with(index, left_out))
-  prove every at, node in level.representatives {
-    tree.holds(level.children[at], node) and tree.holds(:level(index), node)
-  }
 
   if level.kind is :irreducible(_) {
     if members.first_where(member => tree.separates(index, common, member)) is some(second) {
@@ -183,7 +172,6 @@ proof fn cut_level_is_even(
     other = if own == 0 { 1 } else { 0 }
     node = level.representatives[other]
     if own != far { mark_decides(tree, graph, index, left_out, common) }
-    finds_child(tree, index, node)
     if own == far {
       mark_decides(tree, graph, index, node, common)
       mark_decides(tree, graph, index, left_out, node)
@@ -197,8 +185,6 @@ proof fn mark_decides(tree: Tree, graph: Graph, index: Int, a: Int, b: Int) {
   kind = tree.levels[index].kind
   claim kind is :irreducible(_) or graph.has_edge(a, b) == (kind is :linked)
 
-  finds_child(tree, index, a)
-  finds_child(tree, index, b)
   small_graph_decides(
     tree,
     graph,
@@ -235,10 +221,11 @@ proof fn child_is_taken_in(
   finds_child(tree, index, a)
   finds_child(tree, index, b)
   if not members.has(node) and level.children[own] is :level(inner) {
-    prove index < inner < tree.levels.size
     cut_level_is_even(tree, graph, inner, members, a, node, b)
-    mark_decides(tree, graph, index, b, a)
     prove not tree.repeats_mark(level, level.children[own])
+
+    // A linked or unlinked parent would have given the child its own mark.
+    mark_decides(tree, graph, index, b, a)
     prove level.kind is :irreducible(_)
     module_meets_all_children(tree, graph, index, members, a, b)
     are_linked = graph.has_edge(b, a)
@@ -282,8 +269,6 @@ proof fn level_is_not_cut(
   parent = tree.parent_of(index)
   if tree.holds(:level(parent), beyond) {
     finds_child(tree, parent, common)
-    finds_child(tree, parent, beyond)
-    prove tree.levels[parent].children[tree.child_with(parent, common)] == :level(index)
     child_is_taken_in(tree, graph, parent, members, common, beyond, left_out)
   } else {
     level_is_not_cut(tree, graph, parent, members, common, left_out, beyond)
@@ -302,11 +287,9 @@ proof fn level_is_strong(tree: Tree, graph: Graph, index: Int, members: List<Int
         or graph.has_edge(outsider, member) == graph.has_edge(outsider, members[0])
     }
   } by {
-    prove members.has(members[0]) and tree.holds(:level(index), members[0])
     level_looks_alike(tree, graph, index, outsider, member, members[0])
   }
 
-  prove graph.is_module(members)
   prove every other: List<Int> {
     every common in other {
       every beyond in other {
@@ -338,9 +321,6 @@ proof fn union_is_module(tree: Tree, graph: Graph, index: Int, members: List<Int
   } by {
     if tree.holds(:level(index), outsider) {
       finds_child(tree, index, outsider)
-      finds_child(tree, index, member)
-      finds_child(tree, index, members[0])
-      prove not tree.meets(tree.levels[index].children[tree.child_with(index, outsider)], members)
       mark_decides(tree, graph, index, outsider, member)
       mark_decides(tree, graph, index, outsider, members[0])
     } else {
@@ -381,16 +361,10 @@ proof fn finds_level_around(tree: Tree, graph: Graph, members: List<Int>) {
     and tree.separates(index, members[0], tree.far_member(members))
 
   prove tree.levels.size > 0 and tree.surrounds(0, members)
-  prove 0 <= index < tree.levels.size and tree.surrounds(index, members)
-  level_facts(tree, graph, index)
-  finds_child(tree, index, members[0])
   child = tree.levels[index].children[tree.child_with(index, members[0])]
   if child is :level(later) { prove not tree.surrounds(later, members) }
-  prove any node in members { not tree.holds(child, node) }
   prove every node in members {
     tree.holds(child, node) or tree.separates(index, members[0], node)
-  } by {
-    finds_child(tree, index, node)
   }
 }
 
@@ -412,7 +386,6 @@ proof fn module_is_shown(tree: Tree, graph: Graph, members: List<Int>) {
       }
     }
   } by {
-    finds_child(tree, index, member)
     child_is_taken_in(
       tree,
       graph,
@@ -456,8 +429,6 @@ proof fn strong_module_is_level(tree: Tree, graph: Graph, members: List<Int>) {
   require tree.is_checked(graph), graph.is_group(members), graph.is_strong(members)
   claim tree.has_level(members)
 
-  prove graph.is_module(members)
-
   finds_level_around(tree, graph, members)
   module_is_shown(tree, graph, members)
   index = tree.level_around(members)
@@ -478,15 +449,12 @@ proof fn strong_module_is_level(tree: Tree, graph: Graph, members: List<Int>) {
     prove other.has(a) and other.has(node) and not other.has(b)
     prove graph.is_group(other) and cut_across(members, other)
   }
-
-  prove tree.is_exactly(:level(index), members)
 }
 
 proof fn hierarchy_is_whole(tree: Tree, graph: Graph) {
   require tree.is_nested(), tree.describes(graph), tree.alternates()
   claim tree.is_whole(graph) and tree.shows_all_modules(graph)
 
-  prove tree.is_checked(graph)
   prove every members: List<Int> {
     if graph.is_group(members) and graph.is_strong(members) { tree.has_level(members) }
   } by {
