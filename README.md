@@ -83,5 +83,5 @@ The claims are on `decompose`, in parts/tree.stet, and the last is in parts/renu
   - a brute-force model, on every graph of up to six nodes
   - a plain decomposition, on random conflict graphs of 120 to 180 nodes and their complements
   - planted hierarchies of up to 350 nodes, whose irreducible levels have up to 200 children
-- **The time and memory bounds.** test/growth.stet counts both for twelve awkward shapes, each numbered in three ways. It fails if the work for each (n + m) log n rises on a graph 64 times as large, if the memory for each n + m rises by over a quarter, or if either passes a fixed limit. test/large.stet runs those shapes with 100,000 nodes or more edges than that, under a loose limit on the clock.
+- **The time and memory bounds.** test/growth.stet counts both for twelve awkward shapes, each numbered in three ways. It fails if the work for each (n + m) log n rises on a graph 64 times as large, if the memory for each n + m rises by over a quarter, or if either passes a fixed limit. test/large.stet runs those shapes with 100,000 nodes, or about 200,000 edges or more if they're dense, under a loose limit on the clock.
 - That the other calls never panic on valid input, that `from_rule` asks about each pair just once, that levels are numbered breadth first, which node a `Problem` names, and `edge_count`.
