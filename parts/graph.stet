@@ -36,6 +36,13 @@ pub fn Graph.from_edges(node_count: Size, edges: [(Int, Int)]) -> Graph fails Pr
     }
   }
 
+  // A refusal names a node that's really at fault.
+  claim if fails :no_such_node(node) {
+    not 0 <= node < node_count and any edge in edges { edge.0 == node or edge.1 == node }
+  }
+
+  claim if fails :linked_to_itself(node) { 0 <= node < node_count and edges.has((node, node)) }
+
   var rows = List.filled(node_count, List<Int>())
   for at, (a, b) in edges {
     invariant every x in 0..node_count {

@@ -9,6 +9,10 @@ pub data Splitter { outsider: Int, linked: Int, missed: Int }
 // in any order, and may repeat. It only looks at the members' own edges.
 pub fn Graph.find_splitter(self, members: [Int]) -> Splitter? fails Problem {
   claim succeeds == every member in members { 0 <= member < @node_count() }
+  claim if fails {
+    fails :no_such_node(node) and members.has(node) and not 0 <= node < @node_count()
+  }
+
   claim if succeeds { (result is none) == @is_module(members) }
   claim if succeeds and result is some(splitter) {
     0 <= splitter.outsider < @node_count()

@@ -1,4 +1,4 @@
-import modular { Graph }
+import modular { Graph, Problem }
 import random
 import ./model
 
@@ -30,9 +30,24 @@ test "an edge has to join two different nodes of the graph" {
   expect Graph.from_edges(3, [(1, 1)]) fails :linked_to_itself(1)
 }
 
+test "a refusal names the node at fault, wherever its edge is in the list" {
+  (edge, problem) = each(
+    ((4, 1), Problem.no_such_node(4)),
+    ((1, 4), Problem.no_such_node(4)),
+    ((Int.min_value(), 0), Problem.no_such_node(Int.min_value())),
+    ((5, 5), Problem.no_such_node(5)),
+    ((0, 0), Problem.linked_to_itself(0)),
+    ((3, 3), Problem.linked_to_itself(3)),
+  )
+
+  var edges: List<(Int, Int)> = [(0, 1), (2, 3)]
+  edges.insert(each(0..=2), edge)
+  expect Graph.from_edges(4, edges) fails Problem(found) and found == problem
+}
+
 test "a problem names its node" {
-  expect "{modular.Problem.no_such_node(7)}" == "the graph has no node 7"
-  expect "{modular.Problem.linked_to_itself(2)}" == "node 2 can't be linked to itself"
+  expect "{Problem.no_such_node(7)}" == "the graph has no node 7"
+  expect "{Problem.linked_to_itself(2)}" == "node 2 can't be linked to itself"
 }
 
 test "a rule is asked once about each pair, with the smaller node first" {

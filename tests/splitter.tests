@@ -15,6 +15,7 @@ test "members may repeat, and edges among them don't matter" {
 test "a member that isn't a node is refused, even if the set would be rejected anyway" {
   graph = Graph.from_edges(3, [(0, 1)])
   expect graph.find_splitter([1, 2, 3]) fails :no_such_node(3)
+  expect graph.find_splitter([1, 3, 2]) fails :no_such_node(3)
   expect graph.find_splitter([-1]) fails :no_such_node(-1)
 }
 
