@@ -54,7 +54,7 @@ Decomposing takes O((n + m) log n) time and O(n + m) memory for n nodes and m ed
 These hold for every call that returns.
 - `from_edges` accepts exactly the lists whose edges each join two different nodes of the graph, and the graph has those edges and no others.
 - `from_rule` links exactly the pairs that its rule accepts, and fails only if the rule does. The proof leaves out a rule that edits something or uses a port.
-- `edges` lists each edge once, and `neighbors` each neighbor once, in ascending order.
+- `edges` lists each edge once, and `neighbors` each neighbor once, in ascending order. `edge_count` is the number of edges.
 - `find_splitter` accepts a set exactly when it's a module. A rejection names a node outside the set that's linked to one named member and not to the other.
 - When `from_edges` or `find_splitter` fails, its `Problem` names a node that you gave it, which really isn't in the graph or really is linked to itself.
 - Any two nodes in a group of twins are treated alike by every other node, and any two such nodes share a group. No node is in two groups, so none is listed twice or in part. The groups are in order of their smallest nodes.
@@ -85,4 +85,4 @@ The claims are on `decompose`, in parts/tree.stet, and the last is in parts/renu
   - a plain decomposition, on random conflict graphs of 120 to 180 nodes and their complements
   - planted hierarchies of up to 350 nodes, whose irreducible levels have up to 200 children
 - **The time and memory bounds.** test/growth.stet counts both for twelve awkward shapes, each numbered in three ways. It fails if the work for each (n + m) log n rises on a graph 64 times as large, if the memory for each n + m rises by over a quarter, or if either passes a fixed limit. test/large.stet runs those shapes with 100,000 nodes, or about 200,000 edges or more if they're dense, under a loose limit on the clock.
-- That the other calls never panic on valid input, that `from_rule` asks about each pair just once, that levels are numbered breadth first, and `edge_count`.
+- That the other calls never panic on valid input, that `from_rule` asks about each pair just once, and that levels are numbered breadth first.

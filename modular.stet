@@ -6,7 +6,7 @@ pub module
 
 part parts/graph, parts/splitter, parts/twins, parts/path, parts/level, parts/tree, parts/expand
 part parts/nested, parts/children, parts/irreducible, parts/whole, parts/renumbering
-part proofs/whole, proofs/renumbering
+part proofs/counting, proofs/whole, proofs/renumbering
 
 import ./engine/nesting { Nesting }
 import ./engine/outline { Outline }

@@ -110,7 +110,12 @@ pub fn Graph.from_rule<E>(node_count: Size, are_linked: fn(Int, Int) -> Bool fai
 
 pub fn Graph.node_count(self) -> Size { @rows.size }
 
-pub fn Graph.edge_count(self) -> Int { @rows.sum(row => row.size) / 2 }
+pub fn Graph.edge_count(self) -> Int {
+  claim result == @edges().size
+
+  proof each_edge_is_in_two_rows(self)
+  @rows.sum(row => row.size) / 2
+}
 
 // The nodes that are linked to this one, in ascending order.
 pub fn Graph.neighbors(self, node: Int) -> [Int] {
@@ -139,10 +144,15 @@ pub fn Graph.edges(self) -> List<(Int, Int)> {
 
   // The order is strict, so no edge is listed twice.
   claim are_in_order(result)
+  claim result.size == @edges_starting_below(@node_count())
 
   var edges = List<(Int, Int)>()
   for a, row in @rows {
+    invariant edges.size == @edges_starting_below(a)
+
     for at, b in row {
+      invariant edges.size
+        == @edges_starting_below(a) + row[..at].count(other => a + 1 <= other < @node_count())
       invariant every edge in edges { edge.0 < a or (edge.0 == a and row[..at].has(edge.1)) }
 
       if a < b { edges.push((a, b)) }
