@@ -72,6 +72,7 @@ The partition refinement isn't proved. Instead `decompose` checks its answer in 
 
 It's proved that a tree which passes those checks is right, for a graph of any size. So all of this is true of any tree that you're given:
 - Expanding it gives exactly the original graph.
+- `members` lists each of a part's nodes once, in ascending order.
 - The root has all the nodes. A level's members are exactly those of its children, and no two children share a node. Each representative is its child's smallest node, and the children are in that order.
 - Where a level's small graph has an edge, every node of one child is linked to every node of the other, and where it has none, no node is. So the mark is true of the whole children. An irreducible level's path visits four different children.
 - The hierarchy is whole. Its levels are exactly the modules of two or more nodes that cut across no other. A set of two or more nodes is a module exactly when it's a level, or some of the children of one linked or unlinked level.

@@ -2,10 +2,11 @@
 
 part of modular
 
-// The root holds all the nodes, each level is divided among its children, and each level but the
+// The root holds each node once, each level is divided among its children, and each level but the
 // root is a child of an earlier one.
 pub spec fn Tree.is_nested(self) -> Bool {
   @has_true_root()
+    and @has_no_node_twice()
     and every index in 0..@levels.size { @is_divided(index) and (index == 0 or @has_parent(index)) }
 }
 
@@ -15,6 +16,12 @@ pub spec fn Tree.has_true_root(self) -> Bool {
     some(root) => root == (if @levels.size > 0 { Part.level(0) } else { Part.node(0) })
       and every node: Int { @holds(root, node) == (0 <= node < @node_count()) }
   }
+}
+
+pub spec fn Tree.has_no_node_twice(self) -> Bool {
+  opaque
+
+  @row.all_distinct(node => node)
 }
 
 pub spec fn Tree.has_parent(self, index: Int) -> Bool {

@@ -64,6 +64,9 @@ pub fn Tree.members(self, part: Part) -> List<Int> {
   claim every node: Int { result.has(node) == @holds(part, node) }
   claim result.is_sorted()
 
+  // The order is strict in any tree that `decompose` returns, so no node is listed twice.
+  claim if @is_nested() { is_ascending(result) }
+
   match part {
     :node(node) => [node]
     :level(index) => @row[@spans[index].start..@spans[index].end].sorted()
