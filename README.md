@@ -76,6 +76,7 @@ It's proved that a tree which passes those checks is right, for a graph of any s
 - The root has all the nodes. A level's members are exactly those of its children, and no two children share a node. Each representative is its child's smallest node, and the children are in that order.
 - Where a level's small graph has an edge, every node of one child is linked to every node of the other, and where it has none, no node is. So the mark is true of the whole children. An irreducible level's path visits four different children.
 - The hierarchy is whole. Its levels are exactly the modules of two or more nodes that cut across no other. A set of two or more nodes is a module exactly when it's a level, or some of the children of one linked or unlinked level.
+- The levels are numbered breadth first.
 - If you renumber the nodes, you get the same levels, with the same members, children and marks.
 
 The claims are on `decompose`, in parts/tree.stet, and the last is in parts/renumbering.stet.
@@ -86,4 +87,4 @@ The claims are on `decompose`, in parts/tree.stet, and the last is in parts/renu
   - a plain decomposition, on random conflict graphs of 120 to 180 nodes and their complements
   - planted hierarchies of up to 350 nodes, whose irreducible levels have up to 200 children
 - **The time and memory bounds.** test/growth.stet counts both for twelve awkward shapes, each numbered in three ways. It fails if the work for each (n + m) log n rises on a graph 64 times as large, if the memory for each n + m rises by over a quarter, or if either passes a fixed limit. test/large.stet runs those shapes with 100,000 nodes, or about 200,000 edges or more if they're dense, under a loose limit on the clock.
-- That the other calls never panic on valid input, that `from_rule` asks about each pair just once, and that levels are numbered breadth first.
+- That the other calls never panic on valid input, and that `from_rule` asks about each pair just once.

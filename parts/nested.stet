@@ -70,8 +70,34 @@ pub spec fn Tree.is_below(self, part: Part, index: Int) -> Bool {
   }
 }
 
+// Levels are in the order of their parents, and those with one parent are in its order.
+pub spec fn Tree.is_breadth_first(self) -> Bool {
+  opaque
+
+  @is_numbered_in_order(@levels.size, 0)
+}
+
+// Up to this child of this level, each child that's a level has a higher number than all before it.
+pub spec fn Tree.is_numbered_in_order(self, index: Int, at: Int) -> Bool {
+  every parent, level in @levels {
+    every i, child in level.children {
+      if (parent, i) < (index, at) and child is :level(number) {
+        @is_numbered_below(parent, i, number)
+      }
+    }
+  }
+}
+
+pub spec fn Tree.is_numbered_below(self, index: Int, at: Int, limit: Int) -> Bool {
+  every parent, level in @levels {
+    every i, child in level.children {
+      if (parent, i) < (index, at) and child is :level(number) { number < limit }
+    }
+  }
+}
+
 fn Tree.passes_nesting_check(self) -> Bool {
-  claim if result { @is_nested() }
+  claim if result { @is_nested() and @is_breadth_first() }
 
   places = places_in(@row) else return false
   if not @passes_root_check(places) { return false }
@@ -182,14 +208,17 @@ fn Tree.span_below(self, part: Part, index: Int, places: [Int]) -> Span? {
 // Levels are numbered breadth first, so they turn up as children in the order of their numbers.
 fn Tree.passes_parent_check(self) -> Bool {
   claim if result {
-    every index in 1..@levels.size { @has_parent(index) }
+    @is_breadth_first() and every index in 1..@levels.size { @has_parent(index) }
   }
 
   var next = 1
   for index, level in @levels {
     invariant every found in 1..next { @has_parent(found) }
+    invariant @is_numbered_in_order(index, 0) and @is_numbered_below(index, 0, next)
 
-    for child in level.children {
+    for at, child in level.children {
+      invariant @is_numbered_in_order(index, at) and @is_numbered_below(index, at, next)
+
       :level(number) = child else continue
       if number != next or number <= index { return false }
       next += 1

@@ -22,7 +22,7 @@ pub fn decompose(graph: Graph) -> Tree {
   // These hold because each call checks its answer, and would panic before it gave a wrong one.
   claim result.expand() == graph
   claim result.describes(graph)
-  claim result.is_nested()
+  claim result.is_nested() and result.is_breadth_first()
   claim result.is_whole(graph) and result.shows_all_modules(graph)
   claim every level in result.levels { result.relates_children(level, graph) }
   claim every level in result.levels { result.is_represented(level) and result.spreads_path(level) }
