@@ -51,7 +51,9 @@ The graph's modules are the single nodes, the levels, and any set of the childre
 Decomposing takes O((n + m) log n) time and O(n + m) memory for n nodes and m edges, and doesn't recurse, so the tree can be of any depth. In test/large.stet at ten times its usual size, a random graph with a million nodes and five million edges took about 4 seconds, and the whole run took under 700 MB.
 
 ## What's proved
-These hold for every call that returns.
+`from_edges`, `edges`, `find_splitter` and `twins` never hang or panic, unless memory runs out. Nor do `neighbors` and `are_linked`, given nodes of the graph.
+
+The rest holds for every call that ends without a panic.
 - `from_edges` accepts exactly the lists whose edges each join two different nodes of the graph, and the graph has those edges and no others.
 - `from_rule` links exactly the pairs that its rule accepts, and fails only if the rule does. The proof leaves out a rule that edits something or uses a port.
 - `edges` lists each edge once, and `neighbors` each neighbor once, in ascending order. `edge_count` is the number of edges.
@@ -87,4 +89,4 @@ The claims are on `decompose`, in parts/tree.stet, and the last is in parts/renu
   - a plain decomposition, on random conflict graphs of 120 to 180 nodes and their complements
   - planted hierarchies of up to 350 nodes, whose irreducible levels have up to 200 children
 - **The time and memory bounds.** test/growth.stet counts both for twelve awkward shapes, each numbered in three ways. It fails if the work for each (n + m) log n rises on a graph 64 times as large, if the memory for each n + m rises by over a quarter, or if either passes a fixed limit. test/large.stet runs those shapes with 100,000 nodes, or about 200,000 edges or more if they're dense, under a loose limit on the clock.
-- That the other calls never panic on valid input, and that `from_rule` asks about each pair just once.
+- That `from_rule`, `edge_count`, `members` and `expand` never panic on valid input, and that `from_rule` asks about each pair just once.

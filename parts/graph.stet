@@ -28,6 +28,8 @@ Problem is Shown {
 // Builds a graph with the nodes 0..node_count. An edge may be given either way round, and more than
 // once. One from a node to itself is refused, since a tree has no place for it and would lose it.
 pub fn Graph.from_edges(node_count: Size, edges: [(Int, Int)]) -> Graph fails Problem {
+  claim never panics
+  claim terminates
   claim succeeds == every edge in edges { is_edge_among(node_count, edge.0, edge.1) }
   claim if succeeds { result.node_count() == node_count }
   claim if succeeds {
@@ -120,6 +122,8 @@ pub fn Graph.edge_count(self) -> Int {
 // The nodes that are linked to this one, in ascending order.
 pub fn Graph.neighbors(self, node: Int) -> [Int] {
   require 0 <= node < @node_count()
+  claim never panics
+  claim terminates
   claim is_ascending(result)
   claim every other: Int { result.has(other) == @has_edge(node, other) }
 
@@ -128,6 +132,8 @@ pub fn Graph.neighbors(self, node: Int) -> [Int] {
 
 pub fn Graph.are_linked(self, a: Int, b: Int) -> Bool {
   require 0 <= a < @node_count(), 0 <= b < @node_count()
+  claim never panics
+  claim terminates
   claim result == @has_edge(a, b)
 
   position_in(@rows[a], b) is not none
@@ -135,6 +141,8 @@ pub fn Graph.are_linked(self, a: Int, b: Int) -> Bool {
 
 // Each edge once, with its smaller node first, in ascending order.
 pub fn Graph.edges(self) -> List<(Int, Int)> {
+  claim never panics
+  claim terminates
   claim every edge in result { edge.0 < edge.1 and @has_edge(edge.0, edge.1) }
   claim every a in 0..@node_count() {
     every b in a..@node_count() {

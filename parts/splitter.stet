@@ -8,6 +8,8 @@ pub data Splitter { outsider: Int, linked: Int, missed: Int }
 // Returns none if the set is a module, and otherwise the evidence that it isn't. The members may be
 // in any order, and may repeat. It only looks at the members' own edges.
 pub fn Graph.find_splitter(self, members: [Int]) -> Splitter? fails Problem {
+  claim never panics
+  claim terminates
   claim succeeds == every member in members { 0 <= member < @node_count() }
   claim if fails {
     fails :no_such_node(node) and members.has(node) and not 0 <= node < @node_count()

@@ -9,6 +9,8 @@ pub data Twins { nodes: List<Int>, are_linked: Bool }
 // Every largest group of two or more twins, in order of their first nodes. No node is in two
 // groups.
 pub fn Graph.twins(self) -> List<Twins> {
+  claim never panics
+  claim terminates
   claim every group in result { @are_all_twins(group) }
   claim every a in 0..@node_count() {
     every b in 0..@node_count() {
