@@ -214,7 +214,6 @@ fn Tree.passes_parent_check(self) -> Bool {
   var next = 1
   for index, level in @levels {
     invariant every found in 1..next { @has_parent(found) }
-    invariant @is_numbered_in_order(index, 0) and @is_numbered_below(index, 0, next)
 
     for at, child in level.children {
       invariant @is_numbered_in_order(index, at) and @is_numbered_below(index, at, next)

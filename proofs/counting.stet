@@ -27,11 +27,6 @@ proof fn each_edge_is_in_two_rows(graph: Graph) {
     graph.degree_within(a, a + 1, size) == nodes.sum(b => Int(a < b and graph.has_edge(a, b)))
   } by {
     row_is_counted(graph.rows[a], size, a + 1, size)
-    sum_same(
-      nodes,
-      b => Int(graph.rows[a].has(b) and a + 1 <= b < size),
-      b => Int(a < b and graph.has_edge(a, b)),
-    )
   }
 
   prove every b in nodes {
