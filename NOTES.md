@@ -2,8 +2,9 @@
 
 ## Open questions
 - SPEC.md doesn't say whether edges have a direction. They don't here, since its three marks and its four-node paths only cover undirected graphs.
-- SPEC.md doesn't say what an edge from a node to itself means. It's refused, since the tree has no place for it and expanding would lose it.
+- SPEC.md doesn't say what an edge from a node to itself means. It's refused, since the tree has no place for it and expanding would lose it. The alternative is to ignore it, which would suit pairs read from a table whose diagonal is filled in.
 - "Any input order" is read both ways: the order of the edges, and the numbering of the nodes.
+- Is an irreducible level's path part of "the hierarchy"? It isn't here, so renumbering may give another. No single choice could avoid that, since turning a ring of five nodes moves every one of its paths.
 
 ## Rules that must always hold
 1. Expanding the tree gives back exactly my edges: none is lost, and none is made up.
@@ -23,3 +24,4 @@
 - Groups of twins are in order of their smallest nodes, and a node with no twin isn't listed.
 - The same graph always gives the same paths, but renumbering its nodes may give others.
 - `neighbors`, `are_linked` and `members` panic on a node or a level that isn't there, as an index does.
+- A negative node count panics too. There's no upper limit but memory, which each node takes even if it has no edges.

@@ -39,7 +39,7 @@ demo/main.stet is a longer program, which names its nodes and prints the tree fr
 | `graph.twins()` | Lists the groups of interchangeable nodes, and says whether each group's nodes are linked to each other. |
 | `modular.decompose(graph)` | Returns the tree, which has a `root` and a list of `levels`. |
 | `tree.members(part)` | Lists the nodes in a part, which is `:node(number)` or `:level(index)`. |
-| `tree.expand()` | Rebuilds the graph. |
+| `tree.expand()` | Rebuilds the graph, which has `tree.node_count()` nodes. |
 
 A level has:
 - `kind`, which is `:linked`, `:unlinked` or `:irreducible(path)`. The path is four nodes of the graph, from four different children, each linked to the next and with no other edge among them.
