@@ -1,10 +1,7 @@
 # Notes
 
 ## Open questions
-- SPEC.md doesn't say whether edges have a direction. They don't here, since its three marks and its four-node paths only cover undirected graphs.
-- SPEC.md doesn't say what an edge from a node to itself means. It's refused, since the tree has no place for it and expanding would lose it. The alternative is to ignore it, which would suit pairs read from a table whose diagonal is filled in.
-- "Any input order" is read both ways: the order of the edges, and the numbering of the nodes.
-- Is an irreducible level's path part of "the hierarchy"? It isn't here, so renumbering may give another. No single choice could avoid that, since turning a ring of five nodes moves every one of its paths.
+None.
 
 ## Rules that must always hold
 1. Expanding the tree gives back exactly my edges: none is lost, and none is made up.
@@ -15,8 +12,12 @@
 6. Each irreducible level comes with four nodes that really form a path, with no shortcut.
 7. Nodes are listed as twins exactly when every other node treats them alike, and no node is in two groups.
 8. A level's members are exactly those of its children, and no two children share a node.
+9. Every two nodes of my chosen set go together in my graph, it has all my required nodes and no barred one, and its total is the sum of their weights.
+10. No other such set is heavier. I get the best or a refusal, never a guess.
+11. What a refusal says of my input is true.
 
 ## Other rules
+- "Any input order" means both the order of the edges and the numbering of the nodes.
 - The empty set counts as a module, as do a single node and the whole graph.
 - A set may list a member more than once.
 - Levels are numbered breadth first from the root, so a level comes before its children.
@@ -25,3 +26,8 @@
 - The same graph always gives the same paths, but renumbering its nodes may give others.
 - `neighbors`, `are_linked` and `members` panic on a node or a level that isn't there, as an index does.
 - A negative node count panics too. There's no upper limit but memory, which each node takes even if it has no edges.
+- A weight is from -1,000,000,000 to 1,000,000,000, and a node that weighs zero or less is chosen only if it's required.
+- Of two equally heavy sets, the one with the smallest node that the other lacks is chosen.
+- Order and repeats among the required or barred nodes make no difference.
+- No irreducible level may have more children that hold an open node than the limit, which is 64 unless the caller gives another. A negative limit counts as 0. An open node weighs more than zero, is neither required nor barred, and goes together with every required node.
+- A choice is refused for the first of these: the wrong number of weights, a weight out of range, a node that isn't there, one that's both required and barred, two required nodes that don't go together, and a level that's too wide. It names the smallest such node, pair or level.
