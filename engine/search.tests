@@ -1,0 +1,37 @@
+import random
+
+fn puzzle_of(weights: [Int], clash: fn(Int, Int) -> Bool) -> Puzzle {
+  var clashes = List.filled(weights.size, List.filled(weights.size, false))
+  for b in 0..weights.size {
+    for a in 0..b {
+      clashes[a][b] = clash(a, b)
+      clashes[b][a] = clashes[a][b]
+    }
+  }
+
+  Puzzle { weights, clashes }
+}
+
+// Tries every set with no clash. Those with a smaller node come first, and so they win ties.
+fn plain_best(puzzle: Puzzle, pool: [Int]) -> Selection {
+  first = pool.first() else return Selection {}
+  others = plain_best(puzzle, pool[1..].filter(node => not puzzle.clashes[first][node]))
+  total = puzzle.weights[first] + others.total
+  skipped = plain_best(puzzle, pool[1..])
+  if total >= skipped.total { Selection { nodes: [first] + others.nodes, total } } else { skipped }
+}
+
+test "the search agrees with trying every set" (seed: u32) {
+  var rng = random.new(seed)
+  (heaviest, percent) = ([1, 3, 1000][rng.below(3)], [8, 15, 30, 70][rng.below(4)])
+  weights = List.filled_by(rng.below(24), _ => 1 + rng.below(heaviest))
+  puzzle = puzzle_of(weights, (_, _) => rng.below(100) < percent)
+  best = puzzle.solve()
+  expect Selection { ..best, nodes: best.nodes.sorted() }
+    == plain_best(puzzle, List.filled_by(weights.size, node => node))
+}
+
+test "a long chain doesn't take exponential time" {
+  best = puzzle_of(List.filled(200, 1), (a, b) => b == a + 1).solve()
+  expect best.nodes.sorted() == List.filled_by(100, half => 2 * half)
+}
