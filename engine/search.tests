@@ -21,14 +21,33 @@ fn plain_best(puzzle: Puzzle, pool: [Int]) -> Selection {
   if total >= skipped.total { Selection { nodes: [first] + others.nodes, total } } else { skipped }
 }
 
-test "the search agrees with trying every set" (seed: u32) {
-  var rng = random.new(seed)
+fn random_puzzle(edit rng: random.Rng) -> Puzzle {
   (heaviest, percent) = ([1, 3, 1000][rng.below(3)], [8, 15, 30, 70][rng.below(4)])
   weights = List.filled_by(rng.below(24), _ => 1 + rng.below(heaviest))
-  puzzle = puzzle_of(weights, (_, _) => rng.below(100) < percent)
-  best = puzzle.solve()
-  expect Selection { ..best, nodes: best.nodes.sorted() }
-    == plain_best(puzzle, List.filled_by(weights.size, node => node))
+  puzzle_of(weights, (_, _) => rng.below(100) < percent)
+}
+
+fn in_order(best: Selection) -> Selection { Selection { ..best, nodes: best.nodes.sorted() } }
+
+test "the search agrees with trying every set" (seed: u32) {
+  var rng = random.new(seed)
+  puzzle = random_puzzle(edit rng)
+  nodes = List.filled_by(puzzle.weights.size, node => node)
+  expect in_order(puzzle.solve()) == plain_best(puzzle, nodes)
+}
+
+test "a pool's best set is found exactly if it reaches the floor, whatever was asked before" (
+  seed: u32,
+) {
+  var rng = random.new(seed), memo = Memo()
+  puzzle = random_puzzle(edit rng)
+  pool = List.filled_by(puzzle.weights.size, node => node).filter(_ => rng.below(5) > 0)
+  best = plain_best(puzzle, pool)
+  expect puzzle.ceiling(pool) >= best.total
+  for excess in [2, 1, 2, 0, 1, -1] {
+    found = puzzle.search(pool, best.total + excess, edit memo)
+    expect found.map(in_order) == if excess > 0 { none } else { best }
+  }
 }
 
 test "a long chain doesn't take exponential time" {
