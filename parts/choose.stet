@@ -1,0 +1,82 @@
+// Chooses the heaviest set of nodes that go together.
+//
+// Whatever is taken from a child, the rest of the graph sees it alike. So a level's best set is
+// made of the best sets of some of its children, and only an irreducible level has to search for
+// which.
+
+part of modular
+
+// The nodes are in ascending order, and the total is the sum of their weights.
+pub data Choice { nodes: List<Int>, total: Int }
+
+// The heaviest set in which every two nodes go together, given a weight for each node. A node that
+// weighs zero or less is left out. Of two equally heavy sets, the one with the smallest node that
+// the other lacks wins.
+pub fn Tree.choose(self, weights: [Int], together: Together) -> Choice fails Refusal {
+  check_weights(@node_count(), weights)
+  best = @best_among(weights.map(weight => weight > 0), weights, together)
+  Choice { nodes: best.nodes.sorted(), total: best.total }
+}
+
+// The best set of open nodes. It works from the last level up, so the tree can be of any depth.
+fn Tree.best_among(self, is_open: [Bool], weights: [Int], together: Together) -> Selection {
+  root = @root else return Selection {}
+  var bests = List.filled(@levels.size, Selection {})
+  for index, level in reverse @levels {
+    offers = level.children.map(child => take_best(child, is_open, weights, edit bests))
+    bests[index] = level.best_of(offers, together)
+  }
+
+  take_best(root, is_open, weights, edit bests)
+}
+
+// A level's set is moved out of the list, or a deep tree would keep a node once for each level.
+fn take_best(part: Part, is_open: [Bool], weights: [Int], edit bests: [Selection]) -> Selection {
+  match part {
+    :node(node) => if is_open[node] { Selection.of([node], weights) } else { Selection {} }
+    :level(index) => replace(edit bests[index], Selection {})
+  }
+}
+
+// A level's best set, given the best of each of its children.
+fn Level.best_of(self, offers: [Selection], together: Together) -> Selection {
+  ranking = rank(offers)
+  picked = @pick(ranking, ranking.map(at => offers[at].total), together)
+  Selection {
+    nodes: picked.nodes.flat_map(place => offers[ranking[place]].nodes),
+    total: picked.total,
+  }
+}
+
+// The positions of the offers that aren't empty, in order of their smallest nodes, which decide
+// ties. That isn't the children's own order, since an offer may lack its child's smallest node.
+fn rank(offers: [Selection]) -> List<Int> {
+  var entries = List<(Int, Int)>()
+  for at, offer in offers {
+    if offer.nodes.min() is some(smallest) { entries.push((smallest, at)) }
+  }
+
+  entries.sort_by_int(entry => entry.0)
+  entries.map(entry => entry.1)
+}
+
+// The best set of the ranked children, by their places in the ranking.
+fn Level.pick(self, ranking: [Int], totals: [Int], together: Together) -> Selection {
+  if @kind is :irreducible(_) {
+    clashes = ranking.map(i => ranking.map(j => @children_clash(i, j, together)))
+    Puzzle { weights: totals, clashes }.solve()
+  } else if @is_all_together(together) {
+    Selection.of(List.filled_by(totals.size, place => place), totals)
+  } else {
+    heaviest = totals.find_max_by(total => total) else return Selection {}
+    Selection.of([heaviest], totals)
+  }
+}
+
+fn Level.is_all_together(self, together: Together) -> Bool {
+  (@kind, together) is (:linked, :linked) | (:unlinked, :unlinked)
+}
+
+fn Level.children_clash(self, i: Int, j: Int, together: Together) -> Bool {
+  i != j and @quotient.are_linked(i, j) != (together is :linked)
+}

@@ -1,0 +1,30 @@
+// What a caller may ask `choose`, and why it may be refused.
+
+part of modular
+
+// Which nodes go together: unlinked ones, as in a conflict graph, or linked ones, as in a
+// compatibility table.
+pub type Together = unlinked | linked
+
+// A weight is from -max_weight to max_weight.
+pub const max_weight = 1_000_000_000
+
+// The first of these that applies is given, with the smallest node that it applies to.
+pub type Refusal = wrong_weight_count(needed: Int, given: Int) | weight_out_of_range(node: Int)
+
+Refusal is Shown {
+  fn text(self) -> Text {
+    match self {
+      :wrong_weight_count(needed, given) =>
+        "the graph needs {needed.with_noun("weight", "weights")}, but was given {given}"
+      :weight_out_of_range(node) => "node {node}'s weight isn't from {(-max_weight).with_commas()} to {max_weight.with_commas()}"
+    }
+  }
+}
+
+fn check_weights(node_count: Size, weights: [Int]) fails Refusal {
+  if weights.size != node_count { fail :wrong_weight_count(node_count, weights.size) }
+  if weights.find_where(weight => not -max_weight <= weight <= max_weight) is some(node) {
+    fail :weight_out_of_range(node)
+  }
+}

@@ -1,0 +1,56 @@
+// Choices whose answers are written out.
+
+import modular { Choice, Graph, Refusal, Together, Tree }
+
+fn tree_of(node_count: Size, edges: [(Int, Int)]) -> Tree {
+  modular.decompose(Graph.from_edges(node_count, edges))
+}
+
+// A path from 0 to 3, and a node 4 that stands where 1 does.
+fn sample() -> Tree { tree_of(5, [(0, 1), (1, 2), (2, 3), (0, 4), (2, 4)]) }
+
+const weights: List<Int> = [5, 3, 4, 4, 3]
+
+fn choice(nodes: [Int], total: Int) -> Choice { Choice { nodes, total } }
+
+test "one tree gives the best unlinked set and the best linked one" {
+  tree = sample()
+  expect tree.choose(weights, :unlinked) == choice([1, 3, 4], 10)
+  expect tree.choose(weights, :linked) == choice([0, 1], 8)
+}
+
+test "a tie goes by the nodes that are chosen, and not by the order of the children" {
+  square = tree_of(4, [(0, 1), (0, 2), (1, 3), (2, 3)])
+  expect square.choose([0, 1, 1, 2], :unlinked) == choice([1, 2], 2)
+  expect square.choose([0, 1, 1, 2], :linked) == choice([1, 3], 3)
+}
+
+test "a node that weighs zero or less is chosen only if it's required" {
+  (tree, light) = (sample(), [-7, 0, 2, -1, 0])
+  expect tree.choose(light, :unlinked) == choice([2], 2)
+}
+
+test "a tree with no levels can be chosen from" {
+  together = each(Together.all)
+  expect tree_of(0, []).choose([], together) == choice([], 0)
+  expect tree_of(1, []).choose([1_000_000_000], together) == choice([0], 1_000_000_000)
+  expect tree_of(1, []).choose([-1_000_000_000], together) == choice([], 0)
+}
+
+test "each node needs one weight, in range" {
+  tree = sample()
+  expect tree.choose([5, 3, 4, 4], :unlinked) fails :wrong_weight_count(5, 4)
+  expect tree.choose([5, 3, 4, 4, 3, Int.max_value()], :unlinked) fails :wrong_weight_count(5, 6)
+  expect tree.choose(
+    [5, 3, 1_000_000_001, 4, -1_000_000_001],
+    :unlinked,
+  ) fails :weight_out_of_range(2)
+  expect tree.choose([5, 3, 4, 4, -1_000_000_001], :unlinked) fails :weight_out_of_range(4)
+  expect tree.choose([Int.min_value(), 3, 4, 4, 3], :unlinked) fails :weight_out_of_range(0)
+}
+
+test "a refusal can be printed" {
+  expect "{Refusal.wrong_weight_count(5, 4)}" == "the graph needs 5 weights, but was given 4"
+  expect "{Refusal.weight_out_of_range(2)}"
+    == "node 2's weight isn't from -1,000,000,000 to 1,000,000,000"
+}
