@@ -9,13 +9,24 @@ part of modular
 // The nodes are in ascending order, and the total is the sum of their weights.
 pub data Choice { nodes: List<Int>, total: Int }
 
-// The heaviest set in which every two nodes go together, given a weight for each node. A node that
-// weighs zero or less is left out. Of two equally heavy sets, the one with the smallest node that
-// the other lacks wins.
-pub fn Tree.choose(self, weights: [Int], together: Together) -> Choice fails Refusal {
+// The heaviest set in which every two nodes go together, given a weight for each node. It has all
+// the required nodes and no barred one, and those lists may be in any order, and may repeat. A node
+// that weighs zero or less is chosen only if it's required. Of two equally heavy sets, the one with
+// the smallest node that the other lacks wins.
+pub fn Tree.choose(
+  self,
+  weights: [Int],
+  together: Together,
+  required: [Int] = [],
+  barred: [Int] = [],
+) -> Choice fails Refusal {
   check_weights(@node_count(), weights)
-  best = @best_among(weights.map(weight => weight > 0), weights, together)
-  Choice { nodes: best.nodes.sorted(), total: best.total }
+  check_lists(@node_count(), required, barred)
+  is_open = @open_nodes(weights, together, required, barred)
+
+  var nodes = @best_among(is_open, weights, together).nodes + required
+  sort_distinct(edit nodes)
+  Choice { total: nodes.sum(node => weights[node]), nodes }
 }
 
 // The best set of open nodes. It works from the last level up, so the tree can be of any depth.

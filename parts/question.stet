@@ -9,8 +9,13 @@ pub type Together = unlinked | linked
 // A weight is from -max_weight to max_weight.
 pub const max_weight = 1_000_000_000
 
-// The first of these that applies is given, with the smallest node that it applies to.
-pub type Refusal = wrong_weight_count(needed: Int, given: Int) | weight_out_of_range(node: Int)
+// The first of these that applies is given, with the smallest node or pair that it applies to.
+pub type Refusal =
+  | wrong_weight_count(needed: Int, given: Int)
+  | weight_out_of_range(node: Int)
+  | no_such_node(node: Int)
+  | required_and_barred(node: Int)
+  | not_together(first: Int, second: Int)
 
 Refusal is Shown {
   fn text(self) -> Text {
@@ -18,6 +23,9 @@ Refusal is Shown {
       :wrong_weight_count(needed, given) =>
         "the graph needs {needed.with_noun("weight", "weights")}, but was given {given}"
       :weight_out_of_range(node) => "node {node}'s weight isn't from {(-max_weight).with_commas()} to {max_weight.with_commas()}"
+      :no_such_node(node) => "the graph has no node {node}"
+      :required_and_barred(node) => "node {node} is both required and barred"
+      :not_together(first, second) => "the required nodes {first} and {second} don't go together"
     }
   }
 }
@@ -27,4 +35,22 @@ fn check_weights(node_count: Size, weights: [Int]) fails Refusal {
   if weights.find_where(weight => not -max_weight <= weight <= max_weight) is some(node) {
     fail :weight_out_of_range(node)
   }
+}
+
+fn check_lists(node_count: Size, required: [Int], barred: [Int]) fails Refusal {
+  if (required + barred).filter(each => not 0 <= each < node_count).min() is some(node) {
+    fail :no_such_node(node)
+  }
+
+  is_barred = marks(node_count, barred)
+  if required.filter(each => is_barred[each]).min() is some(node) {
+    fail :required_and_barred(node)
+  }
+}
+
+// Which nodes are in the list.
+fn marks(node_count: Size, nodes: [Int]) -> List<Bool> {
+  var is_listed = List.filled(node_count, false)
+  for node in nodes { is_listed[node] = true }
+  is_listed
 }

@@ -19,15 +19,26 @@ test "one tree gives the best unlinked set and the best linked one" {
   expect tree.choose(weights, :linked) == choice([0, 1], 8)
 }
 
+test "the set has the required nodes, and no barred one" {
+  tree = sample()
+  expect tree.choose(weights, :unlinked, required: [0]) == choice([0, 2], 9)
+  expect tree.choose(weights, :unlinked, required: [0, 0], barred: [2]) == choice([0, 3], 9)
+  expect tree.choose(weights, :unlinked, barred: [4]) == choice([0, 2], 9)
+  expect tree.choose(weights, :linked, required: [4]) == choice([0, 4], 8)
+}
+
 test "a tie goes by the nodes that are chosen, and not by the order of the children" {
   square = tree_of(4, [(0, 1), (0, 2), (1, 3), (2, 3)])
   expect square.choose([0, 1, 1, 2], :unlinked) == choice([1, 2], 2)
+  expect square.choose([0, 1, 1, 2], :unlinked, required: [0]) == choice([0, 3], 2)
   expect square.choose([0, 1, 1, 2], :linked) == choice([1, 3], 3)
 }
 
 test "a node that weighs zero or less is chosen only if it's required" {
   (tree, light) = (sample(), [-7, 0, 2, -1, 0])
   expect tree.choose(light, :unlinked) == choice([2], 2)
+  expect tree.choose(light, :unlinked, required: [0]) == choice([0, 2], -5)
+  expect tree.choose(light, :unlinked, barred: [2]) == choice([], 0)
 }
 
 test "a tree with no levels can be chosen from" {
@@ -49,8 +60,27 @@ test "each node needs one weight, in range" {
   expect tree.choose([Int.min_value(), 3, 4, 4, 3], :unlinked) fails :weight_out_of_range(0)
 }
 
+test "required and barred nodes have to be in the graph, and no node can be both" {
+  tree = sample()
+  expect tree.choose(weights, :unlinked, required: [7], barred: [5]) fails :no_such_node(5)
+  expect tree.choose(weights, :unlinked, required: [0, 5, -1], barred: [0]) fails :no_such_node(-1)
+  expect tree.choose(weights, :unlinked, required: [3, 2, 1], barred: [
+    3,
+  ]) fails :required_and_barred(3)
+  expect tree_of(0, []).choose([], :linked, barred: [0]) fails :no_such_node(0)
+}
+
+test "the first pair of required nodes that don't go together is named" {
+  tree = sample()
+  expect tree.choose(weights, :unlinked, required: [4, 3, 2]) fails :not_together(2, 3)
+  expect tree.choose(weights, :linked, required: [4, 3, 2]) fails :not_together(3, 4)
+}
+
 test "a refusal can be printed" {
   expect "{Refusal.wrong_weight_count(5, 4)}" == "the graph needs 5 weights, but was given 4"
   expect "{Refusal.weight_out_of_range(2)}"
     == "node 2's weight isn't from -1,000,000,000 to 1,000,000,000"
+  expect "{Refusal.no_such_node(5)}" == "the graph has no node 5"
+  expect "{Refusal.required_and_barred(3)}" == "node 3 is both required and barred"
+  expect "{Refusal.not_together(2, 3)}" == "the required nodes 2 and 3 don't go together"
 }
