@@ -13,16 +13,23 @@ pub data Choice { nodes: List<Int>, total: Int }
 // the required nodes and no barred one, and those lists may be in any order, and may repeat. A node
 // that weighs zero or less is chosen only if it's required. Of two equally heavy sets, the one with
 // the smallest node that the other lacks wins.
+//
+// An irreducible level can take time that's exponential in its width, so none may be wider than
+// `limit`, which counts as 0 if it's negative. A level's width is the number of its children that
+// hold an open node: one that weighs more than zero, is neither required nor barred, and goes
+// together with every required node.
 pub fn Tree.choose(
   self,
   weights: [Int],
   together: Together,
   required: [Int] = [],
   barred: [Int] = [],
+  limit: Int = default_limit,
 ) -> Choice fails Refusal {
   check_weights(@node_count(), weights)
   check_lists(@node_count(), required, barred)
   is_open = @open_nodes(weights, together, required, barred)
+  @check_widths(is_open, max(limit, 0))
 
   var nodes = @best_among(is_open, weights, together).nodes + required
   sort_distinct(edit nodes)

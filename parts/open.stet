@@ -26,6 +26,15 @@ fn Tree.open_nodes(
   )
 }
 
+fn Tree.check_widths(self, is_open: [Bool], limit: Int) fails Refusal {
+  holders = @holders_of(is_open)
+  for index, level in @levels {
+    if level.kind is not :irreducible(_) { continue }
+    width = level.children.count(child => holders.has(child))
+    if width > limit { fail :too_wide(index, width) }
+  }
+}
+
 // Which nodes fail to go together with one of these.
 fn Tree.clashing_with(self, nodes: [Int], together: Together) -> List<Bool> {
   holders = @holders_of(marks(@node_count(), nodes))

@@ -9,13 +9,18 @@ pub type Together = unlinked | linked
 // A weight is from -max_weight to max_weight.
 pub const max_weight = 1_000_000_000
 
-// The first of these that applies is given, with the smallest node or pair that it applies to.
+// How wide an irreducible level may be, unless the caller gives another limit.
+pub const default_limit = 64
+
+// The first of these that applies is given, with the smallest node, pair or level that it applies
+// to.
 pub type Refusal =
   | wrong_weight_count(needed: Int, given: Int)
   | weight_out_of_range(node: Int)
   | no_such_node(node: Int)
   | required_and_barred(node: Int)
   | not_together(first: Int, second: Int)
+  | too_wide(level: Int, width: Int)
 
 Refusal is Shown {
   fn text(self) -> Text {
@@ -26,6 +31,8 @@ Refusal is Shown {
       :no_such_node(node) => "the graph has no node {node}"
       :required_and_barred(node) => "node {node} is both required and barred"
       :not_together(first, second) => "the required nodes {first} and {second} don't go together"
+      :too_wide(level, width) =>
+        "irreducible level {level} has width {width}, which is over the limit"
     }
   }
 }

@@ -76,6 +76,36 @@ test "the first pair of required nodes that don't go together is named" {
   expect tree.choose(weights, :linked, required: [4, 3, 2]) fails :not_together(3, 4)
 }
 
+test "a level's width counts only the children that hold an open node" {
+  tree = sample()
+  expect tree.choose(weights, :unlinked, limit: 3) fails :too_wide(0, 4)
+  expect tree.choose(weights, :unlinked, barred: [1], limit: 3) fails :too_wide(0, 4)
+  expect tree.choose(weights, :unlinked, barred: [1, 4], limit: 3) == choice([0, 2], 9)
+}
+
+test "the limit is 64 unless another is given" {
+  (path, ones) = (tree_of(65, List.filled_by(64, node => (node, node + 1))), List.filled(65, 1))
+  evens = List.filled_by(33, half => 2 * half)
+  expect path.choose(ones, :unlinked) fails :too_wide(0, 65)
+  expect path.choose(ones, :unlinked, limit: each(65, Int.max_value())) == choice(evens, 33)
+  expect path.choose(ones, :unlinked, barred: [64]) == choice(evens[..32], 32)
+  expect path.choose(ones, :unlinked, required: [1])
+    == choice(evens[..32].map(even => even + 1), 32)
+}
+
+test "a negative limit counts as 0, and only irreducible levels have one" {
+  limit = each(0, -1, Int.min_value())
+  expect sample().choose(weights, :unlinked, required: [0, 2], limit: limit) == choice([0, 2], 9)
+  expect sample().choose([0, 0, 1, 0, 0], :unlinked, limit: limit) fails :too_wide(0, 1)
+  expect tree_of(3, [(0, 1)]).choose([1, 2, 3], :unlinked, limit: limit) == choice([1, 2], 5)
+}
+
+test "the first level that's too wide is named, and not the widest" {
+  // Paths of four, five and six nodes, which are the levels 1, 2 and 3.
+  paths = modular.decompose(Graph.from_rule(15, (a, b) => b == a + 1 and b != 4 and b != 9))
+  expect paths.choose(List.filled(15, 1), each(Together.all), limit: 4) fails :too_wide(2, 5)
+}
+
 test "a refusal can be printed" {
   expect "{Refusal.wrong_weight_count(5, 4)}" == "the graph needs 5 weights, but was given 4"
   expect "{Refusal.weight_out_of_range(2)}"
@@ -83,4 +113,5 @@ test "a refusal can be printed" {
   expect "{Refusal.no_such_node(5)}" == "the graph has no node 5"
   expect "{Refusal.required_and_barred(3)}" == "node 3 is both required and barred"
   expect "{Refusal.not_together(2, 3)}" == "the required nodes 2 and 3 don't go together"
+  expect "{Refusal.too_wide(0, 65)}" == "irreducible level 0 has width 65, which is over the limit"
 }
