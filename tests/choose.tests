@@ -1,4 +1,4 @@
-// Choices whose answers are written out.
+// Choices whose answers are written out. questions.tests compares many more with a model.
 
 import modular { Choice, Graph, Refusal, Together, Tree }
 

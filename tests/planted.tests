@@ -7,7 +7,7 @@ import ./irreducible { Pattern }
 import ./model { Model }
 import ./sketch { Mark, Sketch, Sketches }
 
-data Planted { edges: List<(Int, Int)> = [], levels: Sketches = Map() }
+pub data Planted { edges: List<(Int, Int)> = [], levels: Sketches = Map() }
 
 fn Planted.grow(edit self, nodes: [Int], parent: Mark?, edit rng: random.Rng) {
   if nodes.size == 1 { return }
@@ -71,7 +71,7 @@ fn shuffled_nodes(node_count: Size, edit rng: random.Rng) -> List<Int> {
   nodes
 }
 
-fn plant(node_count: Size, edit rng: random.Rng) -> Planted {
+pub fn plant(node_count: Size, edit rng: random.Rng) -> Planted {
   var planted = Planted {}
   planted.grow(shuffled_nodes(node_count, edit rng), none, edit rng)
   rng.shuffle(edit planted.edges)
