@@ -1,0 +1,87 @@
+// Chooses from large trees and from wide levels, and checks each answer and how long it took. An
+// argument makes the large trees that many times larger.
+
+import modular { Choice, Graph, Together, Tree }
+import random
+import ./shapes { Numbering, Shape }
+
+// Each limit is over ten times what's usual, so that a busy machine passes.
+fn timed<E>(name: Str, limit: Duration, choose: fn() -> Choice fails E) -> Choice fails E {
+  start = Clock.monotonic()
+  choice = choose()
+  time = Clock.monotonic() - start
+  Console.print("{name}: {choice.nodes.size} nodes in {time.ms()} ms")
+  if time > limit { panic("the last choice took too long") }
+  choice
+}
+
+fn tree_of(shape: Shape, numbering: Numbering, size: Size) -> Tree {
+  sample = shapes.sample(shape, numbering, size)
+  modular.decompose(Graph.from_edges(sample.node_count, sample.edges))
+}
+
+fn run_short_paths(size: Size) {
+  (tree, ones) = (tree_of(:short_paths, :forward, size), List.filled(size, 1))
+  evens = Choice { nodes: List.filled_by(size / 2, half => 2 * half), total: size / 2 }
+  free = timed("paths, unlinked", 5s, () => tree.choose(ones, :unlinked))
+  forced = timed("paths, required", 5s, () => tree.choose(ones, :unlinked, required: evens.nodes))
+  if free != evens or forced != evens { panic("the even nodes are the best") }
+  linked = timed("paths, linked", 5s, () => tree.choose(ones, :linked))
+  if linked != (Choice { nodes: [0, 1], total: 2 }) { panic("the first edge is the best") }
+}
+
+// Requiring half of the best set, and barring half of the other nodes, mustn't change it.
+fn run_large(shape: Shape, size: Size, edit rng: random.Rng) {
+  tree = tree_of(shape, :shuffled, size)
+  is_wide = tree.levels.any(level => level.kind is :irreducible(_) and level.children.size > 64)
+  nodes = List.filled_by(tree.node_count(), node => node)
+  weights = nodes.map(node => if is_wide and node >= 64 { 0 } else { 1 + rng.below(3) })
+  for together in Together.all {
+    best = timed("{shape}, {together}", 5s, () => tree.choose(weights, together))
+    chosen = Set.of(best.nodes)
+    required = best.nodes.filter(_ => rng.below(2) == 0)
+    barred = nodes.filter(node => not chosen.has(node) and rng.below(2) == 0)
+    again = timed("  with lists", 5s, () => tree.choose(weights, together, required, barred))
+    if again != best { panic("the best set changed") }
+  }
+}
+
+// A graph's best unlinked set has to be its complement's best linked one. Weights that are all or
+// nearly alike are the hardest.
+fn run_wide(name: Str, graph: Graph, time_limit: Duration, edit rng: random.Rng) {
+  width = graph.node_count()
+  tree = modular.decompose(graph)
+  opposite = modular.decompose(Graph.from_rule(width, (a, b) => not graph.are_linked(a, b)))
+  for spread in [1, 10, 1_000_000] {
+    weights = List.filled_by(width, _ => 1000 + rng.below(spread))
+    best = timed(name, time_limit, () => tree.choose(weights, :unlinked, limit: width))
+    again = timed("  opposite", time_limit, () => opposite.choose(weights, :linked, limit: width))
+    if again != best { panic("the best set changed") }
+  }
+}
+
+// 64 nodes in a ring, each linked to those that are one of these distances away.
+fn ring(steps: [Int]) -> Graph {
+  Graph.from_rule(64, (a, b) => steps.has(b - a) or steps.has(64 - (b - a)))
+}
+
+fn main() {
+  scale = if Env.args() is [arg] { arg.to_int() else panic("the scale is a number") } else { 1 }
+  var rng = random.new(1)
+  run_short_paths(400_000 * scale)
+  for shape in Shape.all { run_large(shape, 300_000 * scale, edit rng) }
+
+  rings: List<List<Int>> = [[1], [1, 32], [1, 8], [1, 8, 19], [1, 4, 10, 19, 32]]
+  for steps in rings { run_wide("ring {steps}", ring(steps), 1s, edit rng) }
+  pentagons = Graph.from_rule(64, (a, b) => b == a + 1 or (a % 5 == 0 and b == a + 4))
+  run_wide("pentagons", pentagons, 1s, edit rng)
+  for percent in [5, 8, 12, 16, 25, 50, 90] {
+    graph = Graph.from_rule(64, (a, b) => b == a + 1 or rng.below(100) < percent)
+    run_wide("64 nodes, {percent}% linked", graph, 1s, edit rng)
+  }
+
+  for thirds in [1, 2] {
+    graph = Graph.from_rule(120, (_, _) => rng.below(3) < thirds)
+    run_wide("120 nodes, {thirds}/3 linked", graph, 5s, edit rng)
+  }
+}
