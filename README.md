@@ -1,5 +1,5 @@
 # modular
-A Stet package that finds the nodes that outsiders see alike. A *module* is a set of nodes that every node outside it is linked to entirely or not at all. The package computes an undirected graph's hierarchy of modules, its *modular decomposition*, and rebuilds the graph from that tree.
+A Stet package that finds the nodes that outsiders see alike. A *module* is a set of nodes that every node outside it is linked to entirely or not at all. The package computes an undirected graph's hierarchy of modules, its *modular decomposition*, and rebuilds the graph from that tree. The tree can also [choose the best set](#choosing-the-best-set) of nodes that go together.
 
 Add it to a project with `stet add PATH/TO/THIS/FOLDER graphs/modular`. Nodes are numbered from 0, so keep their names in a list of your own.
 
@@ -40,6 +40,7 @@ demo/main.stet is a longer program, which names its nodes and prints the tree fr
 | `modular.decompose(graph)` | Returns the tree, which has a `root` and a list of `levels`. |
 | `tree.members(part)` | Lists the nodes in a part, which is `:node(number)` or `:level(index)`. |
 | `tree.expand()` | Rebuilds the graph, which has `tree.node_count()` nodes. |
+| `tree.choose(weights, together, required, barred, limit)` | Returns the heaviest set of nodes that go together, or fails with a `Refusal`. The last three arguments can be left out. |
 
 A level has:
 - `kind`, which is `:linked`, `:unlinked` or `:irreducible(path)`. The path is four nodes of the graph, from four different children, each linked to the next and with no other edge among them.
@@ -49,6 +50,68 @@ A level has:
 The graph's modules are the single nodes, the levels, and any set of the children of one linked or unlinked level.
 
 Decomposing takes O((n + m) log n) time and O(n + m) memory for n nodes and m edges, and doesn't recurse, so the tree can be of any depth. In test/large.stet at ten times its usual size, a random graph with a million nodes and five million edges took about 4 seconds, and the whole run took under 700 MB.
+
+## Choosing the best set
+Give `choose` a weight for each node, and say which nodes go together: `:unlinked` ones, as in a conflict graph, or `:linked` ones, as in a compatibility table. It returns a `Choice`, which is the heaviest set in which every two nodes go together: its `nodes` in ascending order, and their `total`. One tree serves any number of questions.
+
+This program, demo/sitting.stet, picks the exams to hold in one sitting so as to examine the most students.
+
+```stet
+import graphs/modular { Graph }
+
+fn main() {
+  exams = ["Art", "French", "Math", "Physics", "German"]
+  students = [5, 3, 4, 4, 3]
+
+  // Two exams are linked if they clash, so it's the unlinked ones that go together.
+  tree = modular.decompose(Graph.from_edges(5, [(0, 1), (1, 2), (2, 3), (0, 4), (2, 4)]))
+
+  // French, Physics, German: 10 students
+  best = tree.choose(students, :unlinked)
+  Console.print("{best.nodes.map(node => exams[node]).join(", ")}: {best.total} students")
+
+  // [0, 3]: 9 students
+  with_art = tree.choose(students, :unlinked, required: [0], barred: [2])
+  Console.print("{with_art.nodes}: {with_art.total} students")
+
+  // the required nodes 2 and 3 don't go together
+  _ = tree.choose(students, :unlinked, required: [2, 3]) catch refusal {
+    Console.print("{refusal}")
+  }
+}
+```
+
+Art is the largest exam, but it clashes with French and German, so no sitting with it has more than 9 students.
+
+- A weight is a whole number from -1,000,000,000 to 1,000,000,000.
+- The set has every `required` node and no `barred` one. Order and repeats in those lists make no difference.
+- A node that weighs zero or less is chosen only if it's required. So the set may be empty, and its total may be negative.
+- Of two equally heavy sets, look at the nodes that are in only one. The set with the smallest of those wins.
+
+### The limit
+An irreducible level has to be searched, which can take exponential time, so none may be wider than the limit. That's 64, unless you pass another, as in `limit: 120`. A negative limit counts as 0. Fully linked and fully unlinked levels have no limit.
+
+A level's *width* is the number of its children that hold an open node. A node is *open* if it weighs more than zero, is neither required nor barred, and goes together with every required node. So requiring or barring nodes can bring a level under the limit.
+
+| In test/choosing.stet | A choice took |
+|-|-|
+| 400,000 nodes, in 100,000 irreducible levels of width 4 | about 0.1 s |
+| One level of width 64, from sparse to dense | up to 0.05 s |
+| A random graph of 120 nodes, with a third of its pairs linked | up to 0.1 s |
+
+Raise the limit with care. Time climbs steeply beyond those widths, and a level's search takes memory that grows with the square of its width.
+
+### Refusals
+You get the best set or a `Refusal`, which you can match or print. It's the first of these that applies.
+
+| Refusal | What it says |
+|-|-|
+| `:wrong_weight_count(needed, given)` | There isn't one weight for each node. |
+| `:weight_out_of_range(node)` | This is the smallest node whose weight is out of range. |
+| `:no_such_node(node)` | This is the smallest required or barred node that isn't in the graph. |
+| `:required_and_barred(node)` | This is the smallest node that's both. |
+| `:not_together(first, second)` | This is the first pair of required nodes, in ascending order, that don't go together. |
+| `:too_wide(level, width)` | This is the lowest-numbered irreducible level that's wider than the limit. |
 
 ## What's proved
 `from_edges`, `edges`, `find_splitter` and `twins` never hang or panic, unless memory runs out. Nor do `neighbors` and `are_linked`, given nodes of the graph.
