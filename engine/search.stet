@@ -6,7 +6,9 @@
 // sparse one in pieces that are searched separately. A floor is the weight that a pool's set has
 // to reach to be of any use, given the sets that were found before.
 
-import ./selection { Selection }
+part search_proof
+
+import ./selection { Selection, is_no_worse, is_set, total_of, weight_of }
 
 // Each weight is above zero. The table is symmetric, and no node clashes with itself.
 pub data Puzzle { weights: List<Int>, clashes: List<List<Bool>> }
@@ -21,6 +23,10 @@ type Memo = Map<List<Int>, Finding>
 const memo_capacity = 250_000
 
 pub fn Puzzle.solve(self) -> Selection {
+  proved require @is_valid()
+  claim terminates
+  claim @is_best(range_list(0, @weights.size), result)
+
   var memo = Memo()
   nodes = List.filled_by(@weights.size, node => node)
   @search(nodes, 0, edit memo) else panic("the empty set weighs 0")
@@ -28,7 +34,16 @@ pub fn Puzzle.solve(self) -> Selection {
 
 // Returns the pool's best set, or none if that weighs less than the floor.
 fn Puzzle.search(self, pool: [Int], floor: Int, edit memo: Memo) -> Selection? {
-  if pool.size <= 1 { return reaching(Selection.of(pool, @weights), floor) }
+  proved require @is_valid(), @is_pool(pool), @is_true(memo)
+  decreases (pool.size, 2)
+  claim terminates
+  claim @settles(pool, floor, result) and @is_true(memo)
+
+  if pool.size <= 1 {
+    proof all_is_best(self, pool)
+    return reaching(Selection.of(pool, @weights), floor)
+  }
+
   if memo.get(pool) is some(known) {
     if known.best is some(best) { return reaching(best, floor) }
     if known.floor <= floor { return none }
@@ -44,6 +59,7 @@ fn Puzzle.search(self, pool: [Int], floor: Int, edit memo: Memo) -> Selection? {
     @search_apart(smaller, larger, floor, edit memo)
   }
 
+  proof if smaller.size > 0 { order_is_ignored(self, smaller + larger, pool, floor, best) }
   if memo.size >= memo_capacity { memo.clear() }
   memo[pool] = Finding { floor, best }
   best
@@ -60,58 +76,167 @@ fn Puzzle.search_apart(
   floor: Int,
   edit memo: Memo,
 ) -> Selection? {
+  proved require @is_valid(), @is_true(memo), @are_apart(smaller, larger)
+  proved require smaller.size == 1 or (smaller.size > 0 and larger.size > 0)
+  decreases (max(smaller.size + larger.size, 2), 0)
+  claim @settles(smaller + larger, floor, result) and @is_true(memo)
+
   first = @search(smaller, 0, edit memo) else panic("the empty set weighs 0")
-  second = try @search(larger, floor - first.total, edit memo)
-  first.joined(second)
+  second = @search(larger, floor - first.total, edit memo)
+  proof sides_are_joined(self, smaller, larger, floor, first, second)
+  first.joined(try second)
 }
 
 fn Puzzle.branch(self, pool: [Int], floor: Int, edit memo: Memo) -> Selection? {
+  proved require @is_valid(), @is_pool(pool), @is_true(memo), pool.size > 1
+  decreases (pool.size, 1)
+  claim @settles(pool, floor, result) and @is_true(memo)
+
   pivot = @most_clashing(pool)
   others = pool.filter(node => node != pivot)
   partners = others.filter(node => not @clashes[pivot][node])
-  taken =
-    @search_apart([pivot], partners, floor, edit memo) else return @search(others, floor, edit memo)
-  skipped = @search(others, taken.total, edit memo) else return taken
-  if taken.beats(skipped) { taken } else { skipped }
+  taken = @search_apart([pivot], partners, floor, edit memo)
+  skipped = @search(others, taken?.total else floor, edit memo)
+  is_taken = skipped is not some(other) or (taken is some(own) and own.beats(other))
+  prove @is_covered(pool, [pivot] + partners, others)
+  proof better_branch_settles(
+    self,
+    pool,
+    [pivot] + partners,
+    others,
+    floor,
+    taken,
+    skipped,
+    is_taken,
+  )
+  if is_taken { taken } else { skipped }
 }
 
 fn Puzzle.most_clashing(self, pool: [Int]) -> Int {
+  claim pool.has(result)
+
   pool.max_by(a => pool.count(b => @clashes[a][b])) else panic("the pool has a node")
 }
 
 // Divides a pool in two with no clash between them, the smaller first. One side is the nodes that a
 // chain of clashes leads to from the pool's first, so the other may be empty.
 fn Puzzle.split(self, pool: [Int]) -> (List<Int>, List<Int>) {
+  proved require @is_valid(), @is_pool(pool), pool.size > 0
+  claim @are_apart(result.0, result.1)
+  claim every node: Int { pool.has(node) == (result.0.has(node) or result.1.has(node)) }
+  claim result.0.size <= result.1.size and result.0.size + result.1.size <= pool.size
+
   var rest = copy pool[1..], pending: List<Int> = [pool[0]]
   while pending.pop() is some(reached) {
+    invariant is_set(rest) and not rest.has(pool[0]) and every node in rest { pool.has(node) }
+    invariant every a in pool {
+      rest.has(a) or pending.has(a) or every b in rest { not @clash(a, b) }
+    }
+
+    decreases rest.size + pending.size
+
     pending.append(rest.filter(node => @clashes[reached][node]))
     rest.retain(node => not @clashes[reached][node])
   }
 
   piece = pool.filter(node => not rest.has(node))
+  proof pigeonhole(piece + rest, node => node, pool)
   if piece.size <= rest.size { (piece, rest) } else { (rest, piece) }
 }
 
 // A weight that no set from the pool can pass. It pays off the nodes' weights in groups that all
 // clash with each other, and counts each payment once, since a set has at most one of a group.
 fn Puzzle.ceiling(self, pool: [Int]) -> Int {
+  proved require @is_valid(), @is_pool(pool)
+  claim @is_below(pool, result + 1)
+
   var unpaid = copy @weights, paid = 0
   for at, first in pool {
+    invariant unpaid.size == @weights.size and every amount in unpaid { amount >= 0 }
+    invariant every node in pool[..at] { unpaid[node] == 0 }
+    invariant @is_paid(pool, paid, unpaid)
+
     payment = unpaid[first]
     if payment == 0 { continue }
     @pay_group(pool[at..], payment, edit unpaid)
     paid += payment
   }
 
+  proof all_is_paid(self, pool, paid, unpaid)
   paid
 }
 
 fn Puzzle.pay_group(self, pool: [Int], payment: Int, edit unpaid: [Int]) {
+  proved require @is_valid(), every amount in unpaid { amount >= 0 }
+  proved require pool.size > 0, payment > 0, unpaid.get(pool[0]) == payment
+  claim unpaid.get(pool[0]) == 0
+    and every node, amount in unpaid { 0 <= amount <= (old unpaid)[node] }
+  claim every set: List<Int> {
+    if @has_no_clash(set) { total_of(set, old unpaid) <= total_of(set, unpaid) + payment }
+  }
+
   var group = List<Int>()
-  for node in pool {
+  for at, node in pool {
+    invariant every a in group {
+      every b in group { a == b or @clash(a, b) }
+    }
+
+    invariant every each in 0..unpaid.size {
+      unpaid[each]
+        == if group.has(each) { max((old unpaid)[each] - payment, 0) } else { (old unpaid)[each] }
+    }
+
+    invariant if at == 0 { group.is_empty() } else { group.has(pool[0]) }
+
     if unpaid[node] > 0 and group.all(member => @clashes[member][node]) {
       group.push(node)
       unpaid[node] = max(unpaid[node] - payment, 0)
     }
+  }
+
+  prove every set: List<Int> {
+    if @has_no_clash(set) { total_of(set, old unpaid) <= total_of(set, unpaid) + payment }
+  } by {
+    group_is_met_once(self, set, group, payment, old unpaid, unpaid)
+  }
+}
+
+pub spec fn Puzzle.clash(self, a: Int, b: Int) -> Bool {
+  0 <= a < @clashes.size and 0 <= b < @clashes[a].size and @clashes[a][b]
+}
+
+pub spec fn Puzzle.is_valid(self) -> Bool {
+  opaque
+
+  (every weight in @weights { weight > 0 }) and every a: Int {
+    every b: Int {
+      if @clash(a, b) { a != b and @clash(b, a) }
+    }
+  }
+}
+
+pub spec fn Puzzle.has_no_clash(self, set: [Int]) -> Bool {
+  opaque
+
+  is_set(set) and every a in set {
+    every b in set { not @clash(a, b) }
+  }
+}
+
+pub spec fn Puzzle.allows(self, pool: [Int], set: [Int]) -> Bool {
+  opaque
+
+  @has_no_clash(set) and every node in set { pool.has(node) }
+}
+
+pub spec fn Puzzle.is_best(self, pool: [Int], best: Selection) -> Bool {
+  best.total == total_of(best.nodes, @weights) and @is_unbeaten(pool, best.nodes)
+}
+
+pub spec fn Puzzle.is_unbeaten(self, pool: [Int], set: [Int]) -> Bool {
+  opaque
+
+  @allows(pool, set) and every rival: List<Int> {
+    if @allows(pool, rival) { is_no_worse(set, rival, @weights) }
   }
 }

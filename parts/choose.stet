@@ -80,6 +80,8 @@ fn rank(offers: [Selection]) -> List<Int> {
 
 // The best set of the ranked children, by their places in the ranking.
 fn Level.pick(self, ranking: [Int], totals: [Int], together: Together) -> Selection {
+  require every total in totals { total > 0 }
+
   if @kind is :irreducible(_) {
     clashes = ranking.map(i => ranking.map(j => @children_clash(i, j, together)))
     Puzzle { weights: totals, clashes }.solve()

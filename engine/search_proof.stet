@@ -1,0 +1,191 @@
+// Proves that each step of the search keeps the best set: branching, searching two sides apart, and
+// giving up on a pool whose ceiling is too low.
+
+part of search
+
+spec fn Puzzle.is_pool(self, pool: [Int]) -> Bool {
+  is_set(pool) and every node in pool { 0 <= node < @weights.size }
+}
+
+spec fn Puzzle.are_apart(self, these: [Int], those: [Int]) -> Bool {
+  @is_pool(these) and @is_pool(those) and every a in these {
+    every b in those { a != b and not @clash(a, b) and not @clash(b, a) }
+  }
+}
+
+spec fn Puzzle.is_below(self, pool: [Int], floor: Int) -> Bool {
+  opaque
+
+  every set: List<Int> {
+    if @allows(pool, set) { total_of(set, @weights) < floor }
+  }
+}
+
+// What `search` has to return.
+spec fn Puzzle.settles(self, pool: [Int], floor: Int, found: Selection?) -> Bool {
+  match found {
+    some(best) => @is_best(pool, best) and best.total >= floor
+    none => @is_below(pool, floor)
+  }
+}
+
+spec fn Puzzle.is_true(self, memo: Memo) -> Bool {
+  every pool, finding in memo { @settles(pool, finding.floor, finding.best) }
+}
+
+// Each set that the pool allows is within one of the two smaller pools.
+spec fn Puzzle.is_covered(self, pool: [Int], these: [Int], those: [Int]) -> Bool {
+  opaque
+
+  every set: List<Int> {
+    @allows(pool, set) == (@allows(these, set) or @allows(those, set))
+  }
+}
+
+spec fn Puzzle.is_paid(self, pool: [Int], paid: Int, unpaid: [Int]) -> Bool {
+  every set: List<Int> {
+    if @allows(pool, set) { total_of(set, @weights) <= paid + total_of(set, unpaid) }
+  }
+}
+
+proof fn all_is_best(puzzle: Puzzle, pool: [Int]) {
+  require puzzle.is_valid(), puzzle.is_pool(pool), pool.size <= 1
+  claim puzzle.is_unbeaten(pool, pool)
+
+  prove every rival: List<Int> {
+    if puzzle.allows(pool, rival) { is_no_worse(pool, rival, puzzle.weights) }
+  } by {
+    prove if rival.size > 1 {
+      pool.has(rival[0]) and pool.has(rival[1]) and rival[0] != rival[1]
+    }
+
+    prove rival.size == 0 or rival == pool
+  }
+}
+
+proof fn order_is_ignored(
+  puzzle: Puzzle,
+  these: [Int],
+  those: [Int],
+  floor: Int,
+  found: Selection?,
+) {
+  require puzzle.settles(these, floor, found),
+    every node: Int { these.has(node) == those.has(node) }
+  claim puzzle.settles(those, floor, found)
+
+  prove every set: List<Int> { puzzle.allows(these, set) == puzzle.allows(those, set) }
+}
+
+proof fn sides_are_joined(
+  puzzle: Puzzle,
+  these: [Int],
+  those: [Int],
+  floor: Int,
+  first: Selection,
+  found: Selection?,
+) {
+  require puzzle.are_apart(these, those), puzzle.is_best(these, first)
+  require puzzle.settles(those, floor - first.total, found)
+  claim match found {
+    some(second) => puzzle.is_unbeaten(these + those, first.nodes + second.nodes)
+    none => puzzle.is_below(these + those, floor)
+  }
+
+  weights = puzzle.weights
+  prove if found is some(second) { puzzle.allows(these + those, first.nodes + second.nodes) }
+  prove every rival: List<Int> {
+    if puzzle.allows(these + those, rival) {
+      match found {
+        some(second) => is_no_worse(first.nodes + second.nodes, rival, weights)
+        none => total_of(rival, weights) < floor
+      }
+    }
+  } by {
+    near = rival.filter(node => these.has(node))
+    far = rival.filter(node => not these.has(node))
+    filter_sum(rival, node => these.has(node), node => weight_of(node, weights))
+    prove total_of(rival, weights) == total_of(near, weights) + total_of(far, weights)
+    prove puzzle.allows(these, near)
+    prove puzzle.allows(those, far)
+    prove is_no_worse(first.nodes, near, weights)
+    if found is some(second) {
+      prove is_no_worse(second.nodes, far, weights)
+      prove puzzle.allows(these, first.nodes) and puzzle.allows(those, second.nodes)
+      prove every node in first.nodes { these.has(node) }
+      prove every node in second.nodes { those.has(node) and not these.has(node) }
+      selection.ties_are_joined(first.nodes, second.nodes, near, far, rival)
+    }
+  }
+}
+
+proof fn better_branch_settles(
+  puzzle: Puzzle,
+  pool: [Int],
+  these: [Int],
+  those: [Int],
+  floor: Int,
+  first: Selection?,
+  second: Selection?,
+  is_first: Bool,
+) {
+  require puzzle.is_covered(pool, these, those), puzzle.settles(these, floor, first)
+  require puzzle.settles(those, first?.total else floor, second)
+  require if first is some(a) and second is some(b) {
+    if is_first {
+      is_no_worse(a.nodes, b.nodes, puzzle.weights)
+    } else {
+      is_no_worse(b.nodes, a.nodes, puzzle.weights)
+    }
+  } else {
+    is_first == (second is none)
+  }
+
+  claim puzzle.settles(pool, floor, if is_first { first } else { second })
+
+  if first is some(a) and second is some(b) {
+    (winner, loser) = if is_first { (a.nodes, b.nodes) } else { (b.nodes, a.nodes) }
+    prove every rival: List<Int> {
+      if puzzle.allows(pool, rival) { is_no_worse(winner, rival, puzzle.weights) }
+    } by {
+      selection.ties_are_transitive(winner, loser, rival)
+    }
+  }
+}
+
+proof fn group_is_met_once(
+  puzzle: Puzzle,
+  set: [Int],
+  group: [Int],
+  payment: Int,
+  before: [Int],
+  after: [Int],
+) {
+  require puzzle.has_no_clash(set), payment >= 0
+  require every a in group {
+    every b in group { a == b or puzzle.clash(a, b) }
+  }
+
+  require every node in set {
+    weight_of(node, before) <= weight_of(node, after) + if group.has(node) { payment } else { 0 }
+  }
+
+  decreases set.size
+  claim total_of(set, before)
+    <= total_of(set, after) + if set.any(node => group.has(node)) { payment } else { 0 }
+
+  if set.size > 0 {
+    group_is_met_once(puzzle, set[..set.size - 1], group, payment, before, after)
+  }
+}
+
+proof fn all_is_paid(puzzle: Puzzle, pool: [Int], paid: Int, unpaid: [Int]) {
+  require puzzle.is_paid(pool, paid, unpaid), every node in pool { weight_of(node, unpaid) == 0 }
+  claim puzzle.is_below(pool, paid + 1)
+
+  prove every set: List<Int> {
+    if puzzle.allows(pool, set) { total_of(set, unpaid) == 0 }
+  } by {
+    sum_bounds(set, node => weight_of(node, unpaid), 0, 0)
+  }
+}
