@@ -6,12 +6,12 @@ pub module
 
 part parts/graph, parts/splitter, parts/twins, parts/path, parts/level, parts/tree, parts/expand
 part parts/nested, parts/children, parts/irreducible, parts/whole, parts/renumbering
-part parts/question, parts/open, parts/choose
-part proofs/counting, proofs/whole, proofs/renumbering
+part parts/question, parts/open, parts/choose, parts/rules
+part proofs/counting, proofs/whole, proofs/renumbering, proofs/clashes
 
 import ./engine/nesting { Nesting }
 import ./engine/outline { Outline }
 import ./engine/partition { Span }
 import ./engine/search { Puzzle }
-import ./engine/selection { Selection }
+import ./engine/selection { Selection, weight_of }
 import ./engine/sieve { Sieve }

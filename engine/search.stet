@@ -54,6 +54,7 @@ fn Puzzle.search(self, pool: [Int], floor: Int, edit memo: Memo) -> Selection? {
 
   (smaller, larger) = @split(pool)
   best = if smaller.is_empty() {
+    // allow(deep-input): the pool keeps shrinking, and starts no larger than the caller's limit.
     @branch(pool, floor, edit memo)
   } else {
     @search_apart(smaller, larger, floor, edit memo)

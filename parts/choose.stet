@@ -26,9 +26,28 @@ pub fn Tree.choose(
   barred: [Int] = [],
   limit: Int = default_limit,
 ) -> Choice fails Refusal {
+  claim every graph: Graph {
+    if @is_tree_of(graph) {
+      question = Question { graph, weights, together, required, barred, limit }
+      if fails refusal { question.gets(refusal, self) } else { question.gets(none, self) }
+    }
+  }
+
+  proof clashes_are_real(self, together)
   check_weights(@node_count(), weights)
   check_lists(@node_count(), required, barred)
   is_open = @open_nodes(weights, together, required, barred)
+  prove every graph: Graph {
+    if @is_tree_of(graph) {
+      every level in @levels {
+        @marked_width(level, is_open)
+          == Question { graph, weights, together, required, barred, limit }.width_of(level, self)
+      }
+    }
+  } by {
+    widths_are_real(self, Question { graph, weights, together, required, barred, limit }, is_open)
+  }
+
   @check_widths(is_open, max(limit, 0))
 
   var nodes = @best_among(is_open, weights, together).nodes + required
@@ -98,5 +117,7 @@ fn Level.is_all_together(self, together: Together) -> Bool {
 }
 
 fn Level.children_clash(self, i: Int, j: Int, together: Together) -> Bool {
+  claim result == @quotient.clash(i, j, together)
+
   i != j and @quotient.are_linked(i, j) != (together is :linked)
 }

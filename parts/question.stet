@@ -45,6 +45,26 @@ fn check_weights(node_count: Size, weights: [Int]) fails Refusal {
 }
 
 fn check_lists(node_count: Size, required: [Int], barred: [Int]) fails Refusal {
+  spec are_nodes = every node in required + barred { 0 <= node < node_count }
+
+  claim if fails { fails :no_such_node(_) or fails :required_and_barred(_) }
+  claim if succeeds {
+    are_nodes and every node in required { not barred.has(node) }
+  }
+
+  claim if fails :no_such_node(node) {
+    (required + barred).has(node)
+      and not 0 <= node < node_count
+      and every other in required + barred { 0 <= other < node_count or node <= other }
+  }
+
+  claim if fails :required_and_barred(node) {
+    are_nodes
+      and required.has(node)
+      and barred.has(node)
+      and every other in required { not barred.has(other) or node <= other }
+  }
+
   if (required + barred).filter(each => not 0 <= each < node_count).min() is some(node) {
     fail :no_such_node(node)
   }
@@ -57,6 +77,9 @@ fn check_lists(node_count: Size, required: [Int], barred: [Int]) fails Refusal {
 
 // Which nodes are in the list.
 fn marks(node_count: Size, nodes: [Int]) -> List<Bool> {
+  claim result.size == node_count and every node in nodes { 0 <= node < node_count }
+  claim every node in 0..node_count { result[node] == nodes.has(node) }
+
   var is_listed = List.filled(node_count, false)
   for node in nodes { is_listed[node] = true }
   is_listed
