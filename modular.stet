@@ -7,11 +7,12 @@ pub module
 part parts/graph, parts/splitter, parts/twins, parts/path, parts/level, parts/tree, parts/expand
 part parts/nested, parts/children, parts/irreducible, parts/whole, parts/renumbering
 part parts/question, parts/open, parts/choose, parts/rules
-part proofs/counting, proofs/whole, proofs/renumbering, proofs/clashes
+part proofs/counting, proofs/whole, proofs/renumbering
+part proofs/clashes, proofs/offers, proofs/best
 
 import ./engine/nesting { Nesting }
 import ./engine/outline { Outline }
 import ./engine/partition { Span }
 import ./engine/search { Puzzle }
-import ./engine/selection { Selection, weight_of }
+import ./engine/selection { Selection, is_no_worse, is_set, total_of, weight_of, wins_tie }
 import ./engine/sieve { Sieve }

@@ -57,18 +57,77 @@ pub fn Tree.choose(
 
 // The best set of open nodes. It works from the last level up, so the tree can be of any depth.
 fn Tree.best_among(self, is_open: [Bool], weights: [Int], together: Together) -> Selection {
+  claim every question: Question {
+    if question.suits(self, is_open, weights, together) {
+      if @root is some(top) {
+        question.is_best_in(result, top, self)
+      } else {
+        result.nodes.is_empty()
+      }
+    }
+  }
+
   root = @root else return Selection {}
   var bests = List.filled(@levels.size, Selection {})
   for index, level in reverse @levels {
-    offers = level.children.map(child => take_best(child, is_open, weights, edit bests))
-    bests[index] = level.best_of(offers, together)
+    invariant every question: Question {
+      if question.suits(self, is_open, weights, together) { question.has_bests(bests, index, self) }
+    }
+
+    spec before = bests
+    offers = level.take_offers(is_open, weights, edit bests)
+    best = level.best_of(offers, together)
+    spec after = bests
+    bests[index] = best
+    prove every question: Question {
+      if question.suits(self, is_open, weights, together) { question.has_bests(bests, index, self) }
+    } by {
+      offers_are_best(question, self, index, offers, is_open, before, after)
+      prove question.is_best_in(bests[index], :level(index), self)
+    }
   }
 
-  take_best(root, is_open, weights, edit bests)
+  best = take_best(root, is_open, weights, edit bests)
+  prove every question: Question {
+    if question.suits(self, is_open, weights, together) { question.is_best_in(best, root, self) }
+  } by {
+    prove @has_true_root() and @node_count() == is_open.size
+    if root is :node(node) { node_offer_is_best(question, self, node, best) }
+  }
+
+  best
+}
+
+// Each child offers its best set.
+fn Level.take_offers(
+  self,
+  is_open: [Bool],
+  weights: [Int],
+  edit bests: [Selection],
+) -> List<Selection> {
+  claim @takes(result, is_open, weights, old bests, bests)
+
+  var offers = List<Selection>()
+  for done, child in @children {
+    invariant offers.size == done and every at in 0..done {
+      @children[..at].has(@children[at])
+        or is_offer(offers[at], @children[at], is_open, weights, old bests)
+    }
+
+    invariant every index in 0..bests.size {
+      @children[..done].has(:level(index)) or identical(bests[index], (old bests)[index])
+    }
+
+    offers.push(take_best(child, is_open, weights, edit bests))
+  }
+
+  offers
 }
 
 // A level's set is moved out of the list, or a deep tree would keep a node once for each level.
 fn take_best(part: Part, is_open: [Bool], weights: [Int], edit bests: [Selection]) -> Selection {
+  claim is_offer(result, part, is_open, weights, old bests)
+
   match part {
     :node(node) => if is_open[node] { Selection.of([node], weights) } else { Selection {} }
     :level(index) => replace(edit bests[index], Selection {})
@@ -77,38 +136,72 @@ fn take_best(part: Part, is_open: [Bool], weights: [Int], edit bests: [Selection
 
 // A level's best set, given the best of each of its children.
 fn Level.best_of(self, offers: [Selection], together: Together) -> Selection {
+  require offers.size == @children.size
+  claim @combines(offers, together, result)
+
   ranking = rank(offers)
-  picked = @pick(ranking, ranking.map(at => offers[at].total), together)
-  Selection {
+  totals = ranking.map(at => offers[at].total)
+  picked = @pick(ranking, totals, together)
+  best = Selection {
     nodes: picked.nodes.flat_map(place => offers[ranking[place]].nodes),
     total: picked.total,
   }
+
+  prove best.nodes == gathered(picked.nodes, ranked_sets(offers, ranking))
+  proof offers_are_combined(self, offers, together, ranking, totals, picked, best)
+  best
 }
 
 // The positions of the offers that aren't empty, in order of their smallest nodes, which decide
 // ties. That isn't the children's own order, since an offer may lack its child's smallest node.
 fn rank(offers: [Selection]) -> List<Int> {
+  claim is_set(result) and every at in result { 0 <= at < offers.size }
+  claim if are_disjoint(offers) { is_ranking(result, offers) }
+
   var entries = List<(Int, Int)>()
   for at, offer in offers {
+    invariant entries.all_distinct(entry => entry.1)
+    invariant every entry in entries {
+      0 <= entry.1 < at and is_smallest(entry.0, offers[entry.1].nodes)
+    }
+
+    invariant every done in 0..at {
+      offers[done].nodes.is_empty() or any entry in entries { entry.1 == done }
+    }
+
     if offer.nodes.min() is some(smallest) { entries.push((smallest, at)) }
   }
 
   entries.sort_by_int(entry => entry.0)
+  prove if are_disjoint(offers) {
+    every j in 0..entries.size {
+      every i in 0..j { entries[i].0 < entries[j].0 }
+    }
+  }
+
   entries.map(entry => entry.1)
 }
 
 // The best set of the ranked children, by their places in the ranking.
 fn Level.pick(self, ranking: [Int], totals: [Int], together: Together) -> Selection {
-  require every total in totals { total > 0 }
+  require totals.size == ranking.size, every total in totals { total > 0 }
+  proved require is_set(ranking), every at in ranking { 0 <= at < @children.size }
+  claim @is_best_pick(result, ranking, totals, together)
 
   if @kind is :irreducible(_) {
     clashes = ranking.map(i => ranking.map(j => @children_clash(i, j, together)))
-    Puzzle { weights: totals, clashes }.solve()
-  } else if @is_all_together(together) {
-    Selection.of(List.filled_by(totals.size, place => place), totals)
+    puzzle = Puzzle { weights: totals, clashes }
+    proof puzzle_is_faithful(self, ranking, together, puzzle)
+    puzzle.solve()
+  } else if @is_all_together(together) or totals.is_empty() {
+    all = Selection.of(List.filled_by(totals.size, place => place), totals)
+    proof all_is_best_pick(self, ranking, totals, together, all)
+    all
   } else {
-    heaviest = totals.find_max_by(total => total) else return Selection {}
-    Selection.of([heaviest], totals)
+    heaviest = totals.find_max_by(total => total) else panic("there's an offer")
+    one = Selection.of([heaviest], totals)
+    proof heaviest_is_best_pick(self, ranking, totals, together, heaviest, one)
+    one
   }
 }
 
