@@ -128,6 +128,11 @@ The rest holds for every call that ends without a panic.
 - An irreducible level's path runs through four of its representatives, and is a real path of the graph with no shortcut.
 - `expand` links two nodes exactly when some level's small graph links the children that they're in.
 
+This is proved of each call of `choose` that ends without a panic, on any tree from `decompose`. The terms are defined in parts/rules.stet.
+- Every two nodes of the set go together in your graph. It has all your required nodes and no barred one, and no other that weighs zero or less. Its nodes are in ascending order, and its total is the sum of their weights.
+- No other set that goes together, with all the required nodes and no barred one, is heavier. A tie goes by the rule above.
+- What a refusal's case and numbers say is true, and it's the first that applies. A question is refused exactly when one applies.
+
 ## What's checked on every call
 The partition refinement isn't proved. Instead `decompose` checks its answer in four ways, and would panic before it gave a tree that failed:
 - The levels nest.
@@ -153,3 +158,5 @@ The claims are on `decompose`, in parts/tree.stet, and the last is in parts/renu
   - planted hierarchies of up to 350 nodes, whose irreducible levels have up to 200 children
 - **The time and memory bounds.** test/growth.stet counts both for twelve awkward shapes, each numbered in three ways. It fails if the work for each (n + m) log n rises on a graph 64 times as large, if the memory for each n + m rises by over a quarter, or if either passes a fixed limit. test/large.stet runs those shapes with 100,000 nodes, or about 200,000 edges or more if they're dense, under a loose limit on the clock.
 - That `from_rule`, `edge_count`, `members` and `expand` never panic on valid input, and that `from_rule` asks about each pair just once.
+- **That `choose` returns, and how soon.** The search of a level is proved to end, but no proof rules out a panic. The tests compare its answers with a model that tries every set, on every graph of up to five nodes, on planted hierarchies, and on random graphs of 65 to 79 nodes. test/choosing.stet runs large trees and wide levels under a loose limit on the clock.
+- The words that a `Refusal` prints.

@@ -8,7 +8,7 @@ part parts/graph, parts/splitter, parts/twins, parts/path, parts/level, parts/tr
 part parts/nested, parts/children, parts/irreducible, parts/whole, parts/renumbering
 part parts/question, parts/open, parts/choose, parts/rules
 part proofs/counting, proofs/whole, proofs/renumbering
-part proofs/clashes, proofs/offers, proofs/best
+part proofs/clashes, proofs/offers, proofs/best, proofs/choice
 
 import ./engine/nesting { Nesting }
 import ./engine/outline { Outline }

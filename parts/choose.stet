@@ -26,6 +26,16 @@ pub fn Tree.choose(
   barred: [Int] = [],
   limit: Int = default_limit,
 ) -> Choice fails Refusal {
+  claim if succeeds {
+    is_ascending(result.nodes) and result.total == total_of(result.nodes, weights)
+  }
+
+  claim every graph: Graph {
+    if succeeds and @is_tree_of(graph) {
+      Question { graph, weights, together, required, barred, limit }.is_answered_by(result.nodes)
+    }
+  }
+
   claim every graph: Graph {
     if @is_tree_of(graph) {
       question = Question { graph, weights, together, required, barred, limit }
@@ -50,8 +60,20 @@ pub fn Tree.choose(
 
   @check_widths(is_open, max(limit, 0))
 
-  var nodes = @best_among(is_open, weights, together).nodes + required
+  best = @best_among(is_open, weights, together)
+  spec found = best
+  var nodes = best.nodes + required
   sort_distinct(edit nodes)
+  prove every graph: Graph {
+    if @is_tree_of(graph) {
+      Question { graph, weights, together, required, barred, limit }.is_answered_by(nodes)
+    }
+  } by {
+    question = Question { graph, weights, together, required, barred, limit }
+    prove question.suits(self, is_open, weights, together)
+    completed_set_is_best(question, self, nodes, found)
+  }
+
   Choice { total: nodes.sum(node => weights[node]), nodes }
 }
 

@@ -33,6 +33,34 @@ pub spec fn Graph.goes_together(self, nodes: [Int], together: Together) -> Bool 
   }
 }
 
+// The set is allowed and lean, and no other that's allowed is better.
+pub spec fn Question.is_answered_by(self, set: [Int]) -> Bool {
+  opaque
+
+  @allows(set) and @is_lean(set) and every rival: List<Int> {
+    if @allows(rival) { @prefers(set, rival) }
+  }
+}
+
+pub spec fn Question.allows(self, set: [Int]) -> Bool {
+  is_set(set)
+    and @graph.goes_together(set, @together)
+    and (every node in set { 0 <= node < @graph.node_count() and not @barred.has(node) })
+    and every node in @required { set.has(node) }
+}
+
+pub spec fn Question.is_lean(self, set: [Int]) -> Bool {
+  every node in set { weight_of(node, @weights) > 0 or @required.has(node) }
+}
+
+// The rival is no heavier. If it's as heavy, it isn't lean or it doesn't win the tie.
+pub spec fn Question.prefers(self, set: [Int], rival: [Int]) -> Bool {
+  total_of(rival, @weights) <= total_of(set, @weights)
+    and if total_of(rival, @weights) == total_of(set, @weights) and @is_lean(rival) {
+      wins_tie(set, rival)
+    }
+}
+
 pub spec fn Question.is_open(self, node: Int) -> Bool {
   weight_of(node, @weights) > 0
     and not @required.has(node)
