@@ -153,8 +153,7 @@ fn Puzzle.ceiling(self, pool: [Int]) -> Int {
 
   var unpaid = copy @weights, paid = 0
   for at, first in pool {
-    invariant unpaid.size == @weights.size and every amount in unpaid { amount >= 0 }
-    invariant every node in pool[..at] { unpaid[node] == 0 }
+    // No set weighs more than what's been paid, and what its own nodes are still owed.
     invariant @is_paid(pool, paid, unpaid)
 
     payment = unpaid[first]
@@ -178,10 +177,6 @@ fn Puzzle.pay_group(self, pool: [Int], payment: Int, edit unpaid: [Int]) {
 
   var group = List<Int>()
   for at, node in pool {
-    invariant every a in group {
-      every b in group { a == b or @clash(a, b) }
-    }
-
     invariant every each in 0..unpaid.size {
       unpaid[each]
         == if group.has(each) { max((old unpaid)[each] - payment, 0) } else { (old unpaid)[each] }

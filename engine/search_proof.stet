@@ -51,16 +51,6 @@ spec fn Puzzle.is_paid(self, pool: [Int], paid: Int, unpaid: [Int]) -> Bool {
 proof fn all_is_best(puzzle: Puzzle, pool: [Int]) {
   require puzzle.is_valid(), puzzle.is_pool(pool), pool.size <= 1
   claim puzzle.is_unbeaten(pool, pool)
-
-  prove every rival: List<Int> {
-    if puzzle.allows(pool, rival) { is_no_worse(pool, rival, puzzle.weights) }
-  } by {
-    prove if rival.size > 1 {
-      pool.has(rival[0]) and pool.has(rival[1]) and rival[0] != rival[1]
-    }
-
-    prove rival.size == 0 or rival == pool
-  }
 }
 
 proof fn order_is_ignored(
@@ -73,8 +63,6 @@ proof fn order_is_ignored(
   require puzzle.settles(these, floor, found),
     every node: Int { these.has(node) == those.has(node) }
   claim puzzle.settles(those, floor, found)
-
-  prove every set: List<Int> { puzzle.allows(these, set) == puzzle.allows(those, set) }
 }
 
 proof fn sides_are_joined(
@@ -104,16 +92,12 @@ proof fn sides_are_joined(
   } by {
     near = rival.filter(node => these.has(node))
     far = rival.filter(node => not these.has(node))
-    filter_sum(rival, node => these.has(node), node => weight_of(node, weights))
     prove total_of(rival, weights) == total_of(near, weights) + total_of(far, weights)
     prove puzzle.allows(these, near)
     prove puzzle.allows(those, far)
     prove is_no_worse(first.nodes, near, weights)
     if found is some(second) {
-      prove is_no_worse(second.nodes, far, weights)
       prove puzzle.allows(these, first.nodes) and puzzle.allows(those, second.nodes)
-      prove every node in first.nodes { these.has(node) }
-      prove every node in second.nodes { those.has(node) and not these.has(node) }
       selection.ties_are_joined(first.nodes, second.nodes, near, far, rival)
     }
   }
@@ -182,10 +166,4 @@ proof fn group_is_met_once(
 proof fn all_is_paid(puzzle: Puzzle, pool: [Int], paid: Int, unpaid: [Int]) {
   require puzzle.is_paid(pool, paid, unpaid), every node in pool { weight_of(node, unpaid) == 0 }
   claim puzzle.is_below(pool, paid + 1)
-
-  prove every set: List<Int> {
-    if puzzle.allows(pool, set) { total_of(set, unpaid) == 0 }
-  } by {
-    sum_bounds(set, node => weight_of(node, unpaid), 0, 0)
-  }
 }

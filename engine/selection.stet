@@ -64,9 +64,6 @@ pub proof fn ties_are_transitive(a: [Int], b: [Int], c: [Int]) {
   differing = (a + b + c).filter(node => not (a.has(node) and b.has(node) and c.has(node)))
   if wins_tie(a, b) and wins_tie(b, c) and differing.size > 0 {
     first = least(differing)
-    prove every node: Int {
-      if node < first { a.has(node) == b.has(node) and b.has(node) == c.has(node) }
-    }
 
     prove a.has(first) and not c.has(first)
   }

@@ -70,7 +70,6 @@ pub fn Tree.choose(
     }
   } by {
     question = Question { graph, weights, together, required, barred, limit }
-    prove question.suits(self, is_open, weights, together)
     completed_set_is_best(question, self, nodes, found)
   }
 
@@ -105,7 +104,6 @@ fn Tree.best_among(self, is_open: [Bool], weights: [Int], together: Together) ->
       if question.suits(self, is_open, weights, together) { question.has_bests(bests, index, self) }
     } by {
       offers_are_best(question, self, index, offers, is_open, before, after)
-      prove question.is_best_in(bests[index], :level(index), self)
     }
   }
 
@@ -113,7 +111,6 @@ fn Tree.best_among(self, is_open: [Bool], weights: [Int], together: Together) ->
   prove every question: Question {
     if question.suits(self, is_open, weights, together) { question.is_best_in(best, root, self) }
   } by {
-    prove @has_true_root() and @node_count() == is_open.size
     if root is :node(node) { node_offer_is_best(question, self, node, best) }
   }
 
@@ -130,18 +127,7 @@ fn Level.take_offers(
   claim @takes(result, is_open, weights, old bests, bests)
 
   var offers = List<Selection>()
-  for done, child in @children {
-    invariant offers.size == done and every at in 0..done {
-      @children[..at].has(@children[at])
-        or is_offer(offers[at], @children[at], is_open, weights, old bests)
-    }
-
-    invariant every index in 0..bests.size {
-      @children[..done].has(:level(index)) or identical(bests[index], (old bests)[index])
-    }
-
-    offers.push(take_best(child, is_open, weights, edit bests))
-  }
+  for child in @children { offers.push(take_best(child, is_open, weights, edit bests)) }
 
   offers
 }
@@ -169,7 +155,6 @@ fn Level.best_of(self, offers: [Selection], together: Together) -> Selection {
     total: picked.total,
   }
 
-  prove best.nodes == gathered(picked.nodes, ranked_sets(offers, ranking))
   proof offers_are_combined(self, offers, together, ranking, totals, picked, best)
   best
 }

@@ -1,5 +1,5 @@
 // Works out which nodes are still open to choose, once some are required or barred. It goes by
-// whole children and not by pairs of nodes, so long lists take no longer than short ones.
+// whole children and not by pairs of nodes, so each required node adds only a constant cost.
 
 part of modular
 
@@ -172,7 +172,6 @@ fn Tree.marks_within(self, parts: [Part]) -> List<Bool> {
 
   var is_inside = List.filled(@node_count(), false), ends = List.filled(@node_count(), 0)
   for done, part in parts {
-    invariant every node in 0..@node_count() { is_inside[node] == parts[..done].has(:node(node)) }
     invariant every each in parts[..done] {
       if each is :level(index) {
         @spans.get(index) is some(span) and span.start < ends.size and span.end <= ends[span.start]

@@ -126,8 +126,6 @@ proof fn total_is_at_most(these: [Int], those: [Int], weights: [Int]) {
   if these.last() is some(last) {
     rest = these[..these.size - 1]
     if those.find(last) is some(at) {
-      distinct_without(those, at, node => node)
-      sum_without(those, at, node => weight_of(node, weights))
       total_is_at_most(rest, those.without(at), weights)
     } else {
       total_is_at_most(rest, those, weights)
@@ -139,12 +137,6 @@ proof fn node_offer_is_best(question: Question, tree: Tree, node: Int, offer: Se
   require 0 <= node < tree.node_count(), offer.total == total_of(offer.nodes, question.weights)
   require if question.is_open(node) { offer.nodes == [node] } else { offer.nodes.is_empty() }
   claim question.is_best_in(offer, :node(node), tree)
-
-  prove every rival: List<Int> {
-    if question.fits(rival, :node(node), tree) { is_no_worse(offer.nodes, rival, question.weights) }
-  } by {
-    total_is_at_most(rival, offer.nodes, question.weights)
-  }
 }
 
 proof fn offers_are_inside(question: Question, tree: Tree, index: Int, offers: [Selection]) {
@@ -162,18 +154,6 @@ proof fn offers_are_inside(question: Question, tree: Tree, index: Int, offers: [
   }
 
   prove tree.is_nested() and tree.is_divided(index)
-  prove every at, offer in offers {
-    question.fits(offer.nodes, tree.levels[index].children[at], tree)
-  }
-
-  prove every at, offer in offers {
-    every node in offer.nodes {
-      tree.holds(:level(index), node) and tree.child_with(index, node) == at
-    }
-  } by {
-    prove tree.holds(tree.levels[index].children[at], node)
-    finds_child(tree, index, node)
-  }
 }
 
 proof fn children_decide_clashes(
@@ -190,8 +170,6 @@ proof fn children_decide_clashes(
   (i, j) = (tree.child_with(index, a), tree.child_with(index, b))
   claim i == j or graph.clash(a, b, together) == tree.levels[index].quotient.clash(i, j, together)
 
-  finds_child(tree, index, a)
-  finds_child(tree, index, b)
   if i != j { small_graph_decides(tree, graph, index, i, j, a, b) }
 }
 
@@ -214,10 +192,8 @@ proof fn offer_matches_share(
   child = tree.levels[index].children[at]
   holds_only_nodes(tree, index)
   prove every node in share { tree.holds(:level(index), node) and question.is_open(node) }
-  prove every node in share { tree.holds(child, node) } by { finds_child(tree, index, node) }
   pigeonhole_in_range(share, node => node, 0, tree.node_count())
   prove question.fits(share, child, tree)
-  sum_le(share, _ => 1, node => weight_of(node, question.weights))
 }
 
 spec fn Question.has_contest(
@@ -309,7 +285,6 @@ proof fn gathered_set_is_no_worse(
 
   prove level.admits(met, ranking, question.together)
   pigeonhole_in_range(ranking, at => at, 0, level.children.size)
-  prove is_no_worse(picked.nodes, met, contest.totals)
   prove every place in met {
     is_no_worse(contest.sets[place], share_of(rival, place, homes), question.weights)
   } by {
@@ -420,15 +395,12 @@ proof fn offers_are_best(
   claim every later in index + 1..after.size {
     if tree.is_awaited(later, index) { question.is_best_in(after[later], :level(later), tree) }
   } by {
-    prove tree.is_awaited(later, index + 1)
     prove tree.is_breadth_first()
     prove not level.children.has(:level(later))
   }
 
   prove tree.is_divided(index) and tree.node_count() == is_open.size
   prove every at, child in level.children { question.is_best_in(offers[at], child, tree) } by {
-    prove tree.holds(child, level.representatives[at]) and tree.is_below(child, index)
-    prove not level.children[..at].has(child)
     match child {
       :node(node) => node_offer_is_best(question, tree, node, offers[at])
       :level(later) => prove tree.is_awaited(later, index + 1)
@@ -552,10 +524,6 @@ proof fn heaviest_is_best_pick(
   prove every rival: List<Int> {
     if level.admits(rival, ranking, together) { is_no_worse(one.nodes, rival, totals) }
   } by {
-    prove if rival.size > 1 {
-      level.quotient.clash(ranking[rival[0]], ranking[rival[1]], together)
-    }
-
     prove rival.is_empty() or rival == [rival[0]]
   }
 }

@@ -43,13 +43,11 @@ proof fn clash_is_found(tree: Tree, graph: Graph, together: Together, index: Int
   decreases tree.levels.size - index
   claim tree.clash(a, b, together)
 
-  finds_child(tree, index, a)
-  finds_child(tree, index, b)
   prove tree.is_divided(index)
+
   (i, j) = (tree.child_with(index, a), tree.child_with(index, b))
   if i != j {
     small_graph_decides(tree, graph, index, i, j, a, b)
-    prove tree.clash_at(tree.levels[index], a, b, together)
   } else if tree.levels[index].children[i] is :level(later) {
     clash_is_found(tree, graph, together, later, a, b)
   }
@@ -58,8 +56,6 @@ proof fn clash_is_found(tree: Tree, graph: Graph, together: Together, index: Int
 proof fn clash_is_real(tree: Tree, graph: Graph, together: Together, a: Int, b: Int) {
   require tree.is_tree_of(graph), 0 <= a < graph.node_count(), 0 <= b < graph.node_count()
   claim tree.clash(a, b, together) == graph.clash(a, b, together)
-
-  prove tree.is_nested() and tree.describes(graph)
 
   if graph.clash(a, b, together) { clash_is_found(tree, graph, together, 0, a, b) }
   prove every index, level in tree.levels {
@@ -95,12 +91,6 @@ proof fn widths_are_real(tree: Tree, question: Question, is_open: [Bool]) {
   require question.has_open_nodes(is_open)
   claim every level in tree.levels {
     tree.marked_width(level, is_open) == question.width_of(level, tree)
-  } by {
-    count_same(
-      level.children,
-      child => tree.holds_marked(child, is_open),
-      child => question.has_open_node(child, tree),
-    )
   }
 }
 
@@ -156,11 +146,6 @@ proof fn width_is_counted(tree: Tree, holders: Holders, index: Int) {
     == tree.marked_width(level, holders.nodes)
 
   children_are_held(tree, holders, index)
-  count_same(
-    level.children,
-    child => holders.lists(child),
-    child => tree.holds_marked(child, holders.nodes),
-  )
 }
 
 proof fn clashing_children_are_found(

@@ -75,11 +75,6 @@ proof fn shares_add_up(nodes: [Int], places: [Int], homes: [Int], weights: [Int]
   if nodes.last() is some(last) {
     rest = nodes[..nodes.size - 1]
     shares_add_up(rest, places, homes, weights)
-    prove every place in places {
-      total_of(share_of(nodes, place, homes), weights)
-        == total_of(share_of(rest, place, homes), weights)
-          + if homes.get(last) == place { weight_of(last, weights) } else { 0 }
-    }
 
     sum_differs_at(
       places,
@@ -87,8 +82,6 @@ proof fn shares_add_up(nodes: [Int], places: [Int], homes: [Int], weights: [Int]
       place => total_of(share_of(nodes, place, homes), weights),
       place => total_of(share_of(rest, place, homes), weights),
     )
-  } else {
-    sum_bounds(places, place => total_of(share_of(nodes, place, homes), weights), 0, 0)
   }
 }
 
