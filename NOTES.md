@@ -26,8 +26,4 @@ None.
 - The same graph always gives the same paths, but renumbering its nodes may give others.
 - `neighbors`, `are_linked` and `members` panic on a node or a level that isn't there, as an index does.
 - A negative node count panics too. There's no upper limit but memory, which each node takes even if it has no edges.
-- A weight is from -1,000,000,000 to 1,000,000,000, and a node that weighs zero or less is chosen only if it's required.
-- Of two equally heavy sets, the one with the smallest node that the other lacks is chosen.
-- Order and repeats among the required or barred nodes make no difference.
-- No irreducible level may have more children that hold an open node than the limit, which is 64 unless the caller gives another. A negative limit counts as 0. An open node weighs more than zero, is neither required nor barred, and goes together with every required node.
-- A choice is refused for the first of these: the wrong number of weights, a weight out of range, a node that isn't there, one that's both required and barred, two required nodes that don't go together, and a level that's too wide. It names the smallest such node, pair or level.
+- `choose` measures every level before it searches any, so a refusal never waits on a search.
