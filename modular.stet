@@ -6,7 +6,7 @@ pub module
 
 part parts/graph, parts/splitter, parts/twins, parts/path, parts/level, parts/tree, parts/expand
 part parts/nested, parts/children, parts/irreducible, parts/whole, parts/renumbering
-part parts/question, parts/open, parts/choose, parts/rules
+part parts/question, parts/open, parts/choose, parts/rules, parts/drop
 part proofs/counting, proofs/whole, proofs/renumbering
 part proofs/clashes, proofs/offers, proofs/best, proofs/choice
 

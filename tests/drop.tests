@@ -1,0 +1,91 @@
+import modular { Choice, Graph, Remainder, Tree }
+
+fn tree_of(node_count: Size, edges: [(Int, Int)]) -> Tree {
+  modular.decompose(Graph.from_edges(node_count, edges))
+}
+
+// A path from 0 to 3, and a node 4 that stands where 1 does.
+fn path_with_twin() -> Tree { tree_of(5, [(0, 1), (1, 2), (2, 3), (0, 4), (2, 4)]) }
+
+// A triangle of 0, 4 and 5, a pair of 1 and 2, and a lone node 3.
+fn three_pieces() -> Tree { tree_of(6, [(0, 4), (0, 5), (4, 5), (1, 2)]) }
+
+test "a level that's left with one child gives it its place" {
+  left = path_with_twin().drop([4])
+  expect left.old_numbers == [0, 1, 2, 3]
+  [level] = left.tree.levels else panic("one level")
+  expect level.kind is :irreducible(_)
+  expect level.children == [:node(0), :node(1), :node(2), :node(3)]
+  expect left.tree.expand().edges() == [(0, 1), (1, 2), (2, 3)]
+}
+
+test "a set can be chosen from the new tree, and still from the first" {
+  first = path_with_twin()
+  tree = first.drop([4]).tree
+  expect tree.choose([5, 3, 4, 4], :unlinked) == Choice { nodes: [0, 2], total: 9 }
+  expect tree.choose([5, 3, 4, 4, 3], :unlinked) fails :wrong_weight_count(4, 5)
+  expect first.choose([5, 3, 4, 4, 3], :unlinked) == Choice { nodes: [1, 3, 4], total: 10 }
+}
+
+test "the remaining nodes are numbered in their old order, whatever the list's order and repeats" {
+  Remainder { tree, old_numbers } = three_pieces().drop([3, 0, 3])
+  expect old_numbers == [1, 2, 4, 5]
+  expect tree.root == :level(0) and tree.levels[0].children == [:level(1), :level(2)]
+  expect tree.levels.map(level => level.kind) == [:unlinked, :linked, :linked]
+  expect tree.members(:level(1)) == [0, 1] and tree.members(:level(2)) == [2, 3]
+  expect tree.expand().edges() == [(0, 1), (2, 3)]
+  expect tree.choose([1, 2, 4, 3], :linked) == Choice { nodes: [2, 3], total: 7 }
+}
+
+test "more nodes can be dropped, by their new numbers" {
+  once = three_pieces().drop([0])
+  expect once.old_numbers == [1, 2, 3, 4, 5]
+  twice = once.tree.drop([2])
+  expect twice.old_numbers == [0, 1, 3, 4]
+  expect twice.tree == three_pieces().drop([3, 0, 3]).tree
+}
+
+test "a level that's left with no nodes goes" {
+  triangle = three_pieces().drop([1, 2, 3])
+  expect triangle.old_numbers == [0, 4, 5]
+  [level] = triangle.tree.levels else panic("one level")
+  expect level.kind is :linked and level.children == [:node(0), :node(1), :node(2)]
+
+  single = three_pieces().drop([0, 1, 2, 3, 5])
+  expect single.old_numbers == [4]
+  expect single.tree.root == :node(0) and single.tree.levels.is_empty()
+}
+
+test "dropping nothing gives an equal tree, and dropping everything an empty one" {
+  tree = path_with_twin()
+  expect tree.drop([]) == Remainder { tree, old_numbers: [0, 1, 2, 3, 4] }
+
+  empty = tree.drop([0, 1, 2, 3, 4])
+  expect empty == Remainder { tree: tree_of(0, []), old_numbers: [] }
+  expect empty.tree.root is none and empty.tree.levels.is_empty()
+}
+
+test "the smallest listed node that isn't in the tree is named" {
+  tree = path_with_twin()
+  expect tree.drop([7, 2, 5]) fails :no_such_node(5)
+  expect tree.drop([9, -1]) fails :no_such_node(-1)
+  expect tree_of(0, []).drop([0]) fails :no_such_node(0)
+  expect tree.drop([0]).tree.drop([4]) fails :no_such_node(4)
+
+  var message = ""
+  _ = tree.drop([Int.max_value(), -1, Int.min_value()]) catch problem { message = "{problem}" }
+  expect message == "the graph has no node {Int.min_value()}"
+}
+
+test "a child that moves up into a level with the same mark is merged with it" {
+  tree = tree_of(4, [(0, 1), (0, 2)]).drop([0]).tree
+  [level] = tree.levels else panic("one level")
+  expect level.kind is :unlinked and level.children == [:node(0), :node(1), :node(2)]
+}
+
+test "an irreducible level comes apart if what's left of it has modules" {
+  tree = tree_of(4, [(0, 1), (1, 2), (2, 3)]).drop([3]).tree
+  [top, ends] = tree.levels else panic("two levels")
+  expect top.kind is :linked and top.children == [:level(1), :node(1)]
+  expect ends.kind is :unlinked and ends.children == [:node(0), :node(2)]
+}
