@@ -1,4 +1,9 @@
 import modular { Choice, Graph, Remainder, Tree }
+import random
+import ./matrix { Matrix }
+import ./model
+import ./planted
+import ./sketch
 
 fn tree_of(node_count: Size, edges: [(Int, Int)]) -> Tree {
   modular.decompose(Graph.from_edges(node_count, edges))
@@ -88,4 +93,44 @@ test "an irreducible level comes apart if what's left of it has modules" {
   [top, ends] = tree.levels else panic("two levels")
   expect top.kind is :linked and top.children == [:level(1), :node(1)]
   expect ends.kind is :unlinked and ends.children == [:node(0), :node(2)]
+}
+
+// Compares a tree with a plain decomposition of the rows and columns that were kept.
+fn expect_remains(tree: Tree, whole: Matrix, kept: [Int]) {
+  cells = kept.map(a => kept.map(b => whole.cells[a][b]))
+  nodes = List.filled_by(kept.size, node => node)
+  expect (tree.root.map(root => tree.members(root)) else []) == nodes
+  expect tree.expand() == Graph.from_rule(kept.size, (a, b) => cells[a][b])
+  expect sketch.of_tree(tree, nodes) == Matrix { cells }.levels()
+}
+
+test "every drop from every graph of up to five nodes leaves the model's hierarchy" {
+  set_time_limit(120s)
+  model.each_graph(5, plain => {
+    (tree, whole) = (tree_of(plain.node_count, plain.edges), Matrix(plain.node_count, plain.edges))
+    for dropped in 0..1 << plain.node_count {
+      left = tree.drop(plain.members(dropped))
+      expect left.old_numbers == plain.members(~dropped)
+      expect_remains(left.tree, whole, left.old_numbers)
+    }
+  })
+}
+
+test "a planted hierarchy can be dropped a few nodes at a time, until none is left" (seed: u32) {
+  set_time_limit(120s)
+  var rng = random.new(seed)
+  node_count = 1 + rng.below(60)
+  edges = planted.plant(node_count, edit rng).edges
+  whole = Matrix(node_count, edges)
+  var tree = tree_of(node_count, edges), names = List.filled_by(node_count, node => node)
+  while not names.is_empty() {
+    nodes = List.filled_by(1 + rng.below(10), _ => rng.below(names.size))
+    gone = nodes.map(node => names[node])
+    left = tree.drop(nodes)
+    kept = names.filter(name => not gone.has(name))
+    expect left.old_numbers.map(node => names[node]) == kept
+    expect_remains(left.tree, whole, kept)
+    tree = left.tree
+    names = kept
+  }
 }
