@@ -14,6 +14,37 @@ pub data Remainder { tree: Tree, old_numbers: List<Int> }
 //
 // However few nodes go, it costs about as much as `decompose` did, so drop many in one call.
 pub fn Tree.drop(self, nodes: [Int]) -> Remainder fails Problem {
+  claim succeeds == every node in nodes { 0 <= node < @node_count() }
+  claim if fails {
+    fails :no_such_node(node)
+      and nodes.has(node)
+      and not 0 <= node < @node_count()
+      and every other in nodes { 0 <= other < @node_count() or node <= other }
+  }
+
+  // The list has each node that wasn't dropped once, and the new tree has a node for each.
+  claim if succeeds {
+    is_ascending(result.old_numbers) and every node: Int {
+      result.old_numbers.has(node) == (0 <= node < @node_count() and not nodes.has(node))
+    }
+  }
+
+  claim if succeeds {
+    result.tree.node_count() == result.old_numbers.size and result.tree.is_nested()
+  }
+
+  // Two remaining nodes are linked exactly when they were before.
+  claim if succeeds {
+    result.tree.expand().is_induced(@expand(), result.old_numbers)
+  }
+
+  // It's the tree of the graph that remains, so all that's claimed of `decompose` is true of it.
+  claim every graph: Graph {
+    if succeeds and graph.is_induced(@expand(), result.old_numbers) {
+      decompose(graph) returns _ and result.tree == decompose(graph)
+    }
+  }
+
   if nodes.filter(each => not 0 <= each < @node_count()).min() is some(node) {
     fail :no_such_node(node)
   }
@@ -22,5 +53,20 @@ pub fn Tree.drop(self, nodes: [Int]) -> Remainder fails Problem {
   old_numbers = List.filled_by(@node_count(), node => node).filter(node => not is_dropped[node])
   var positions = List.filled(@node_count(), 0)
   remaining = @expand().induced(old_numbers, edit positions)
+  prove every graph: Graph {
+    if graph.is_induced(@expand(), old_numbers) { identical(graph, remaining) }
+  } by {
+    same_edges_are_equal(graph, remaining)
+  }
+
   Remainder { tree: decompose(remaining), old_numbers }
+}
+
+pub proof fn dropping_nothing_changes_nothing(graph: Graph) {
+  claim if decompose(graph) returns tree and tree.drop([]) returns left { left.tree == tree }
+
+  if decompose(graph) returns tree and tree.drop([]) returns left {
+    ascending_lists_agree(left.old_numbers, range_list(0, graph.node_count()))
+    prove graph.is_induced(graph, left.old_numbers)
+  }
 }
