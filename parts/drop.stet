@@ -64,9 +64,4 @@ pub fn Tree.drop(self, nodes: [Int]) -> Remainder fails Problem {
 
 pub proof fn dropping_nothing_changes_nothing(graph: Graph) {
   claim if decompose(graph) returns tree and tree.drop([]) returns left { left.tree == tree }
-
-  if decompose(graph) returns tree and tree.drop([]) returns left {
-    ascending_lists_agree(left.old_numbers, range_list(0, graph.node_count()))
-    prove graph.is_induced(graph, left.old_numbers)
-  }
 }
