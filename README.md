@@ -1,5 +1,5 @@
 # modular
-A Stet package that finds the nodes that outsiders see alike. A *module* is a set of nodes that every node outside it is linked to entirely or not at all. The package computes an undirected graph's hierarchy of modules, its *modular decomposition*, and rebuilds the graph from that tree. The tree can also [choose the best set](#choosing-the-best-set) of nodes that go together.
+A Stet package that finds the nodes that outsiders see alike. A *module* is a set of nodes that every node outside it is linked to entirely or not at all. The package computes an undirected graph's hierarchy of modules, its *modular decomposition*, and rebuilds the graph from that tree. The tree can also [choose the best set](#choosing-the-best-set) of nodes that go together, and you can [drop nodes](#dropping-nodes) from it.
 
 Add it to a project with `stet add PATH/TO/THIS/FOLDER graphs/modular`. Nodes are numbered from 0, so keep their names in a list of your own.
 
@@ -41,6 +41,7 @@ demo/main.stet is a longer program, which names its nodes and prints the tree fr
 | `tree.members(part)` | Lists the nodes in a part, which is `:node(number)` or `:level(index)`. |
 | `tree.expand()` | Rebuilds the graph, which has `tree.node_count()` nodes. |
 | `tree.choose(weights, together, required, barred, limit)` | Returns the heaviest set of nodes that go together, or fails with a `Refusal`. The last three arguments can be left out. |
+| `tree.drop(nodes)` | Returns a new `tree` of the other nodes, and their `old_numbers`. It fails on a node that isn't there. |
 
 A level has:
 - `kind`, which is `:linked`, `:unlinked` or `:irreducible(path)`. The path is four nodes of the graph, from four different children, each linked to the next and with no other edge among them.
@@ -113,6 +114,42 @@ You get the best set or a `Refusal`, which you can match or print. It's the firs
 | `:not_together(first, second)` | This is the first pair of required nodes, in ascending order, that don't go together. |
 | `:too_wide(level, width)` | This is the lowest-numbered irreducible level that's wider than the limit. |
 
+## Dropping nodes
+`tree.drop(nodes)` returns a `Remainder`, whose `tree` has just the other nodes. They're numbered from 0 again, in their old order, so node i was `old_numbers[i]`. You needn't have kept the graph, and the first tree is unchanged.
+
+In this program, demo/cancelled.stet, the French exam is cancelled.
+
+```stet
+import graphs/modular { Graph }
+
+fn main() {
+  exams = ["Art", "French", "Math", "Physics", "German"]
+  students = [5, 3, 4, 4, 3]
+  tree = modular.decompose(Graph.from_edges(5, [(0, 1), (1, 2), (2, 3), (0, 4), (2, 4)]))
+
+  left = tree.drop([1])
+  Console.print("{left.old_numbers}")  // [0, 2, 3, 4]
+
+  // The new tree goes by the new numbers, so carry the names and weights over.
+  names = left.old_numbers.map(node => exams[node])
+  weights = left.old_numbers.map(node => students[node])
+
+  // Art, Math: 9 students
+  best = left.tree.choose(weights, :unlinked)
+  Console.print("{best.nodes.map(node => names[node]).join(", ")}: {best.total} students")
+
+  // the graph has no node 5
+  _ = tree.drop([7, 2, 5]) catch problem { Console.print("{problem}") }
+}
+```
+
+- Order and repeats in the list make no difference.
+- If the list has nodes that aren't in the tree, the call fails with the `Problem` `:no_such_node(node)`, which names the smallest.
+- The new tree is the one that `decompose` gives for the graph that remains, so you can ask anything of it, and drop more. A level that's left with no nodes goes, and one that's left with a single child gives it its place.
+- The nodes may also be regrouped. A linked level that moves up into another is merged with it, and so is an unlinked one. An irreducible level that loses a child may get another mark, or come apart into several levels.
+
+A drop rebuilds the graph and decomposes what remains, in O((n + m) log n) time however few nodes go. So drop many in one call. In test/dropping.stet, with 300,000 nodes and up to 1.5 million edges, each drop took under a second.
+
 ## What's proved
 `from_edges`, `edges`, `find_splitter` and `twins` never hang or panic, unless memory runs out. Nor do `neighbors` and `are_linked`, given nodes of the graph.
 
@@ -128,10 +165,15 @@ The rest holds for every call that ends without a panic.
 - An irreducible level's path runs through four of its representatives, and is a real path of the graph with no shortcut.
 - `expand` links two nodes exactly when some level's small graph links the children that they're in.
 
-This is proved of each call of `choose` that ends without a panic, on any tree from `decompose`. The terms are defined in parts/rules.stet.
+This is proved of each call of `choose` that ends without a panic, on any tree from `decompose` or `drop`. The terms are defined in parts/rules.stet.
 - Every two nodes of the set go together in your graph. It has all your required nodes and no barred one, and no other that weighs zero or less. Its nodes are in ascending order, and its total is the sum of their weights.
 - No other set that goes together, with all the required nodes and no barred one, is heavier. A tie goes by the rule above.
 - What a refusal's case and numbers say is true, and it's the first that applies. A question is refused exactly when one applies.
+
+This is proved of each call of `drop` that ends without a panic.
+- It fails exactly when a listed node isn't in the tree, and names the smallest.
+- `old_numbers` has exactly the nodes that you didn't drop, each once, in ascending order.
+- The new tree is what `decompose` gives for those nodes and the edges among them. Dropping nothing gives an equal tree.
 
 ## What's checked on every call
 The partition refinement isn't proved. Instead `decompose` checks its answer in four ways, and would panic before it gave a tree that failed:
@@ -151,6 +193,8 @@ It's proved that a tree which passes those checks is right, for a graph of any s
 
 The claims are on `decompose`, in parts/tree.stet, and the last is in parts/renumbering.stet.
 
+A tree from `drop` has passed the same checks. So it has one node for each old number, and two of them are linked exactly when they were before. Those claims are in parts/drop.stet.
+
 ## What's only tested
 - **That `decompose` returns.** A bug in the refinement, in the search for a path or in a check would show as a panic or a hang, and no proof rules those out. The tests compare its tree with:
   - a brute-force model, on every graph of up to six nodes
@@ -159,4 +203,5 @@ The claims are on `decompose`, in parts/tree.stet, and the last is in parts/renu
 - **The time and memory bounds.** test/growth.stet counts both for twelve awkward shapes, each numbered in three ways. It fails if the work for each (n + m) log n rises on a graph 64 times as large, if the memory for each n + m rises by over a quarter, or if either passes a fixed limit. test/large.stet runs those shapes with 100,000 nodes, or about 200,000 edges or more if they're dense, under a loose limit on the clock.
 - That `from_rule`, `edge_count`, `members` and `expand` never panic on valid input, and that `from_rule` asks about each pair just once.
 - **That `choose` returns, and how soon.** The search of a level is proved to end, but no proof rules out a panic. The tests compare its answers with a model that tries every set, on every graph of up to five nodes, on planted hierarchies, and on random graphs of 65 to 79 nodes. test/choosing.stet runs large trees and wide levels under a loose limit on the clock.
-- The words that a `Refusal` prints.
+- **That `drop` returns, and how soon.** The tests compare its tree with a plain decomposition, for every drop from every graph of up to five nodes, and for one drop after another from planted hierarchies. test/dropping.stet runs large trees under a loose limit on the clock.
+- The words that a `Refusal` or a `Problem` prints.

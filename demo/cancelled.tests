@@ -1,0 +1,12 @@
+import system { FakeLog, FakeStdout }
+
+test "the worked drop prints what README.md says" {
+  var stdout = FakeStdout.new()
+  code = with Console = edit stdout, Log = FakeLog.new() { main() }
+  expect code == 0
+  expect stdout.out.utf8_lossy().trim() == """
+    [0, 2, 3, 4]
+    Art, Math: 9 students
+    the graph has no node 5
+    """
+}
