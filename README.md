@@ -151,26 +151,28 @@ fn main() {
 A drop rebuilds the graph and decomposes what remains, in O((n + m) log n) time however few nodes go. So drop many in one call. In test/dropping.stet, with 300,000 nodes and up to 1.5 million edges, each drop took under a second.
 
 ## What's proved
-`from_edges`, `edges`, `find_splitter` and `twins` never hang or panic, unless memory runs out. Nor do `neighbors` and `are_linked`, given nodes of the graph.
+`from_edges`, `edges`, `find_splitter` and `twins` never hang or panic, unless memory runs out or you pass a negative node count. Nor do `neighbors` and `are_linked`, given nodes of the graph.
 
 The rest holds for every call that ends without a panic.
 - `from_edges` accepts exactly the lists whose edges each join two different nodes of the graph, and the graph has those edges and no others.
-- `from_rule` links exactly the pairs that its rule accepts, and fails only if the rule does. The proof leaves out a rule that edits something or uses a port.
+- `from_rule` links exactly the pairs that its rule accepts, and fails only if the rule does. For a rule that edits something or uses a port, that's only tested.
 - `edges` lists each edge once, and `neighbors` each neighbor once, in ascending order. `edge_count` is the number of edges.
 - `find_splitter` accepts a set exactly when it's a module. A rejection names a node outside the set that's linked to one named member and not to the other.
 - When `from_edges` or `find_splitter` fails, its `Problem` names a node that you gave it, which really isn't in the graph or really is linked to itself.
-- Any two nodes in a group of twins are treated alike by every other node, and any two such nodes share a group. No node is in two groups, so none is listed twice or in part. The groups are in order of their smallest nodes.
+- Two nodes share a group of twins exactly when every other node treats them alike. No node is in two groups, and the groups are in order of their smallest nodes.
 - The order of the edges, their direction and any repeats make no difference to the tree.
 - A level's small graph has exactly the edges that its representatives have among themselves. The level is marked linked exactly when that's all of the possible edges, and unlinked exactly when it's none.
 - An irreducible level's path runs through four of its representatives, and is a real path of the graph with no shortcut.
 - `expand` links two nodes exactly when some level's small graph links the children that they're in.
 
-This is proved of each call of `choose` that ends without a panic, on any tree from `decompose` or `drop`. The terms are defined in parts/rules.stet.
-- Every two nodes of the set go together in your graph. It has all your required nodes and no barred one, and no other that weighs zero or less. Its nodes are in ascending order, and its total is the sum of their weights.
-- No other set that goes together, with all the required nodes and no barred one, is heavier. A tie goes by the rule above.
-- What a refusal's case and numbers say is true, and it's the first that applies. A question is refused exactly when one applies.
+`choose` and `drop` see only the tree. That the tree matches your graph is [checked on every call](#whats-checked-on-every-call) that makes one, and their proofs rely on that.
 
-This is proved of each call of `drop` that ends without a panic.
+For `choose`, whose terms are defined in parts/rules.stet:
+- Every two nodes of the set go together in your graph. It has all your required nodes and no barred one. A node that weighs zero or less is in it only if it's required. Its nodes are in ascending order, and its total is the sum of their weights.
+- No other set that goes together, with all the required nodes and no barred one, is heavier. Of two equally heavy sets that meet all of those rules, the one with the smallest node that the other lacks wins.
+- You're refused exactly when one of the [refusals](#refusals) applies. You get the first that does, with the right numbers.
+
+For `drop`:
 - It fails exactly when a listed node isn't in the tree, and names the smallest.
 - `old_numbers` has exactly the nodes that you didn't drop, each once, in ascending order.
 - The new tree is what `decompose` gives for those nodes and the edges among them. Dropping nothing gives an equal tree.
@@ -187,9 +189,9 @@ It's proved that a tree which passes those checks is right, for a graph of any s
 - `members` lists each of a part's nodes once, in ascending order.
 - The root has all the nodes. A level's members are exactly those of its children, and no two children share a node. Each representative is its child's smallest node, and the children are in that order.
 - Where a level's small graph has an edge, every node of one child is linked to every node of the other, and where it has none, no node is. So the mark is true of the whole children. An irreducible level's path visits four different children.
-- The hierarchy is whole. Its levels are exactly the modules of two or more nodes that cut across no other. A set of two or more nodes is a module exactly when it's a level, or some of the children of one linked or unlinked level.
+- The hierarchy is whole. Its levels are exactly the modules of two or more nodes that cut across no other. (Two sets cut across each other if they overlap and neither contains the other.) A set of two or more nodes is a module exactly when it's a level, or some of the children of one linked or unlinked level.
 - The levels are numbered breadth first.
-- If you renumber the nodes, you get the same levels, with the same members, children and marks.
+- If you renumber the nodes, you get the same levels, with the same members, children and marks. The levels' numbers, the order of children, the representatives and the paths may change.
 
 The claims are on `decompose`, in parts/tree.stet, and the last is in parts/renumbering.stet.
 
@@ -204,4 +206,5 @@ A tree from `drop` has passed the same checks. So it has one node for each old n
 - That `from_rule`, `edge_count`, `members` and `expand` never panic on valid input, and that `from_rule` asks about each pair just once.
 - **That `choose` returns, and how soon.** The search of a level is proved to end, but no proof rules out a panic. The tests compare its answers with a model that tries every set, on every graph of up to five nodes, on planted hierarchies, and on random graphs of 65 to 79 nodes. test/choosing.stet runs large trees and wide levels under a loose limit on the clock.
 - **That `drop` returns, and how soon.** The tests compare its tree with a plain decomposition, for every drop from every graph of up to five nodes, and for one drop after another from planted hierarchies. test/dropping.stet runs large trees under a loose limit on the clock.
-- The words that a `Refusal` or a `Problem` prints.
+- That the limit is 64 if you leave it out.
+- The words that a `Refusal`, a `Problem` or a level's `kind` prints.
