@@ -30,6 +30,17 @@ fn run_short_paths(size: Size) {
   if linked != (Choice { nodes: [0, 1], total: 2 }) { panic("the first edge is the best") }
 }
 
+// Each of 4,000 shifts clashes only with the next.
+fn run_chain() {
+  tree = tree_of(:path, :forward, 4000)
+  evens = List.filled_by(2000, half => 2 * half)
+  for (cycle, total) in [(1, 2000), (3, 4000)] {
+    weights = List.filled_by(4000, node => 1 + node % cycle)
+    best = timed("chain", 5s, () => tree.choose(weights, :unlinked, limit: 4000))
+    if best.nodes != evens or best.total != total { panic("the even nodes are the best") }
+  }
+}
+
 // Requiring half of the best set, and barring half of the other nodes, mustn't change it.
 fn run_large(shape: Shape, size: Size, edit rng: random.Rng) {
   tree = tree_of(shape, :shuffled, size)
@@ -68,6 +79,7 @@ fn ring(steps: [Int]) -> Graph {
 fn main() {
   scale = if Env.args() is [arg] { arg.to_int() else panic("the scale is a number") } else { 1 }
   var rng = random.new(1)
+  run_chain()
   run_short_paths(400_000 * scale)
   for shape in Shape.all { run_large(shape, 300_000 * scale, edit rng) }
 
