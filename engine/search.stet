@@ -10,8 +10,9 @@ part search_proof
 
 import ./selection { Selection, is_no_worse, is_set, total_of, weight_of }
 
-// Each weight is above zero. The table is symmetric, and no node clashes with itself.
-pub data Puzzle { weights: List<Int>, clashes: List<List<Bool>> }
+// Each weight is above zero. The table is symmetric, and no node clashes with itself. A node's
+// rivals are those that it clashes with, in ascending order.
+pub data Puzzle { weights: List<Int>, clashes: List<List<Bool>>, rivals: List<List<Int>> }
 
 // A pool's best set, or none if that weighs less than the floor.
 data Finding { floor: Int, best: Selection? }
@@ -21,6 +22,14 @@ type Memo = Map<List<Int>, Finding>
 
 // A memo is emptied at this size, so that a long search doesn't fill the memory.
 const memo_capacity = 250_000
+
+pub fn Puzzle.new(take weights: List<Int>, take clashes: List<List<Bool>>) -> Puzzle {
+  claim result.weights == weights and result.clashes == clashes and result.lists_rivals()
+
+  nodes = List.filled_by(weights.size, node => node)
+  rivals = clashes.map(row => nodes.filter(node => row[node]))
+  Puzzle { weights, clashes, rivals }
+}
 
 pub fn Puzzle.solve(self) -> Selection {
   proved require @is_valid()
@@ -116,7 +125,25 @@ fn Puzzle.branch(self, pool: [Int], floor: Int, edit memo: Memo) -> Selection? {
 fn Puzzle.most_clashing(self, pool: [Int]) -> Int {
   claim pool.has(result)
 
-  pool.max_by(a => pool.count(b => @clashes[a][b])) else panic("the pool has a node")
+  is_in_pool = @marks(pool)
+  pool.max_by(a => {
+    (rivals, row) = (@rivals[a], @clashes[a])
+    if rivals.size < pool.size { rivals.count(b => is_in_pool[b]) } else { pool.count(b => row[b]) }
+  }) else panic("the pool has a node")
+}
+
+fn Puzzle.marks(self, pool: [Int]) -> List<Bool> {
+  claim result.size == @weights.size and every node, mark in result { mark == pool.has(node) }
+
+  var marks = List.filled(@weights.size, false)
+  for node in pool { marks[node] = true }
+  marks
+}
+
+// Where to look for a node's rivals in a pool. Going through the whole pool for each node would
+// make a long, sparse one take quadratic time.
+fn Puzzle.nearby(self, node: Int, pool: [Int]) -> [Int] {
+  if @rivals[node].size < pool.size { @rivals[node] } else { pool }
 }
 
 // Divides a pool in two with no clash between them, the smaller first. One side is the nodes that a
@@ -127,21 +154,20 @@ fn Puzzle.split(self, pool: [Int]) -> (List<Int>, List<Int>) {
   claim every node: Int { pool.has(node) == (result.0.has(node) or result.1.has(node)) }
   claim result.0.size <= result.1.size and result.0.size + result.1.size <= pool.size
 
-  var rest = copy pool[1..], pending: List<Int> = [pool[0]]
+  var is_left = @marks(pool[1..]), pending: List<Int> = [pool[0]], found = 1
   while pending.pop() is some(reached) {
-    invariant is_set(rest) and not rest.has(pool[0]) and every node in rest { pool.has(node) }
-    invariant every a in pool {
-      rest.has(a) or pending.has(a) or every b in rest { not @clash(a, b) }
+    if found == pool.size { return ([], pool) }
+    row = @clashes[reached]
+    for node in @nearby(reached, pool) {
+      if is_left[node] & row[node] {
+        is_left[node] = false
+        pending.push(node)
+        found += 1
+      }
     }
-
-    decreases rest.size + pending.size
-
-    pending.append(rest.filter(node => @clashes[reached][node]))
-    rest.retain(node => not @clashes[reached][node])
   }
 
-  piece = pool.filter(node => not rest.has(node))
-  proof pigeonhole(piece + rest, node => node, pool)
+  (piece, rest) = (pool.filter(node => not is_left[node]), pool.filter(node => is_left[node]))
   if piece.size <= rest.size { (piece, rest) } else { (rest, piece) }
 }
 
@@ -151,14 +177,15 @@ fn Puzzle.ceiling(self, pool: [Int]) -> Int {
   proved require @is_valid(), @is_pool(pool)
   claim @is_below(pool, result + 1)
 
-  var unpaid = copy @weights, paid = 0
+  var unpaid = List.filled(@weights.size, 0), paid = 0
+  for node in pool { unpaid[node] = @weights[node] }
   for at, first in pool {
     // No set weighs more than what's been paid, and what its own nodes are still owed.
     invariant @is_paid(pool, paid, unpaid)
 
     payment = unpaid[first]
     if payment == 0 { continue }
-    @pay_group(pool[at..], payment, edit unpaid)
+    @pay_group(first, @nearby(first, pool[at..]), payment, edit unpaid)
     paid += payment
   }
 
@@ -166,26 +193,30 @@ fn Puzzle.ceiling(self, pool: [Int]) -> Int {
   paid
 }
 
-fn Puzzle.pay_group(self, pool: [Int], payment: Int, edit unpaid: [Int]) {
-  proved require @is_valid(), every amount in unpaid { amount >= 0 }
-  proved require pool.size > 0, payment > 0, unpaid.get(pool[0]) == payment
-  claim unpaid.get(pool[0]) == 0
+// Pays the first node, and each candidate that's still owed and clashes with all those paid so far.
+fn Puzzle.pay_group(self, first: Int, candidates: [Int], payment: Int, edit unpaid: [Int]) {
+  proved require @is_valid(), payment >= 0, every amount in unpaid { amount >= 0 }
+  claim unpaid.get(first) == max((old unpaid)[first] - payment, 0)
     and every node, amount in unpaid { 0 <= amount <= (old unpaid)[node] }
   claim every set: List<Int> {
     if @has_no_clash(set) { total_of(set, old unpaid) <= total_of(set, unpaid) + payment }
   }
 
-  var group = List<Int>()
-  for at, node in pool {
+  var others = List<Int>()
+  row = @clashes[first]
+  unpaid[first] = max(unpaid[first] - payment, 0)
+  for node in candidates {
     invariant every each in 0..unpaid.size {
       unpaid[each]
-        == if group.has(each) { max((old unpaid)[each] - payment, 0) } else { (old unpaid)[each] }
+        == if each == first or others.has(each) {
+          max((old unpaid)[each] - payment, 0)
+        } else {
+          (old unpaid)[each]
+        }
     }
 
-    invariant if at == 0 { group.is_empty() } else { group.has(pool[0]) }
-
-    if unpaid[node] > 0 and group.all(member => @clashes[member][node]) {
-      group.push(node)
+    if ((unpaid[node] > 0) & row[node]) and others.all(other => @clashes[other][node]) {
+      others.push(node)
       unpaid[node] = max(unpaid[node] - payment, 0)
     }
   }
@@ -193,7 +224,7 @@ fn Puzzle.pay_group(self, pool: [Int], payment: Int, edit unpaid: [Int]) {
   prove every set: List<Int> {
     if @has_no_clash(set) { total_of(set, old unpaid) <= total_of(set, unpaid) + payment }
   } by {
-    group_is_met_once(self, set, group, payment, old unpaid, unpaid)
+    group_is_met_once(self, set, [first] + others, payment, old unpaid, unpaid)
   }
 }
 
@@ -201,10 +232,18 @@ pub spec fn Puzzle.clash(self, a: Int, b: Int) -> Bool {
   0 <= a < @clashes.size and 0 <= b < @clashes[a].size and @clashes[a][b]
 }
 
+pub spec fn Puzzle.lists_rivals(self) -> Bool {
+  @rivals.size == @clashes.size and every a, rivals in @rivals {
+    every b in 0..@weights.size {
+      if @clash(a, b) { rivals.has(b) }
+    }
+  }
+}
+
 pub spec fn Puzzle.is_valid(self) -> Bool {
   opaque
 
-  (every weight in @weights { weight > 0 }) and every a: Int {
+  @lists_rivals() and (every weight in @weights { weight > 0 }) and every a: Int {
     every b: Int {
       if @clash(a, b) { a != b and @clash(b, a) }
     }

@@ -9,7 +9,7 @@ fn puzzle_of(weights: [Int], clash: fn(Int, Int) -> Bool) -> Puzzle {
     }
   }
 
-  Puzzle { weights, clashes }
+  Puzzle(weights, clashes)
 }
 
 // Tries every set with no clash. Those with a smaller node come first, and so they win ties.

@@ -197,7 +197,7 @@ fn Level.pick(self, ranking: [Int], totals: [Int], together: Together) -> Select
 
   if @kind is :irreducible(_) {
     clashes = ranking.map(i => ranking.map(j => @children_clash(i, j, together)))
-    puzzle = Puzzle { weights: totals, clashes }
+    puzzle = Puzzle(totals, clashes)
     proof puzzle_is_faithful(self, ranking, together, puzzle)
     puzzle.solve()
   } else if @is_all_together(together) or totals.is_empty() {

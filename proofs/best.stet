@@ -463,6 +463,7 @@ proof fn offers_are_combined(
 proof fn puzzle_is_faithful(level: Level, ranking: [Int], together: Together, puzzle: Puzzle) {
   require every at in ranking { 0 <= at < level.children.size }
   require puzzle.weights.size == ranking.size, every weight in puzzle.weights { weight > 0 }
+  require puzzle.lists_rivals()
   require puzzle.clashes.size == ranking.size,
     every a, row in puzzle.clashes {
       row.size == ranking.size and every b in 0..row.size {
