@@ -44,7 +44,7 @@ pub fn Puzzle.solve(self) -> Selection {
 // Returns the pool's best set, or none if that weighs less than the floor.
 fn Puzzle.search(self, pool: [Int], floor: Int, edit memo: Memo) -> Selection? {
   proved require @is_valid(), @is_pool(pool), @is_true(memo)
-  decreases (pool.size, 2)
+  decreases (pool.size, 3)
   claim terminates
   claim @settles(pool, floor, result) and @is_true(memo)
 
@@ -62,17 +62,20 @@ fn Puzzle.search(self, pool: [Int], floor: Int, edit memo: Memo) -> Selection? {
   if floor > 0 and @ceiling(pool) < floor { return none }
 
   (smaller, larger) = @split(pool)
-  best = if smaller.is_empty() {
+  finding = if smaller.is_empty() {
     // allow(deep-input): the pool keeps shrinking, and starts no larger than the caller's limit.
-    @branch(pool, floor, edit memo)
+    @search_piece(pool, floor, edit memo)
   } else {
-    @search_apart(smaller, larger, floor, edit memo)
+    Finding { floor, best: @search_apart(smaller, larger, floor, edit memo) }
   }
 
-  proof if smaller.size > 0 { order_is_ignored(self, smaller + larger, pool, floor, best) }
+  proof if smaller.size > 0 {
+    order_is_ignored(self, smaller + larger, pool, floor, finding.best)
+  }
+
   if memo.size >= memo_capacity { memo.clear() }
-  memo[pool] = Finding { floor, best }
-  best
+  memo[pool] = finding
+  reaching(try finding.best, floor)
 }
 
 fn reaching(take best: Selection, floor: Int) -> Selection? {
@@ -97,12 +100,31 @@ fn Puzzle.search_apart(
   first.joined(try second)
 }
 
-fn Puzzle.branch(self, pool: [Int], floor: Int, edit memo: Memo) -> Selection? {
+// Searches a pool that doesn't split.
+fn Puzzle.search_piece(self, pool: [Int], floor: Int, edit memo: Memo) -> Finding {
   proved require @is_valid(), @is_pool(pool), @is_true(memo), pool.size > 1
+  decreases (pool.size, 2)
+  claim @settles(pool, result.floor, result.best)
+    and result.floor <= max(floor, 0)
+    and @is_true(memo)
+
+  pivot = @most_clashing(pool)
+  is_chain = pool.count(node => @clashes[pivot][node]) <= 2
+
+  // A chain or a ring leads to few pools, but reaches each by many routes. So they're searched in
+  // full, or each would be searched again whenever its floor fell.
+  if is_chain {
+    return Finding { floor: 0, best: @branch(pool, pivot, 0, edit memo) }
+  }
+
+  Finding { floor, best: @branch(pool, pivot, floor, edit memo) }
+}
+
+fn Puzzle.branch(self, pool: [Int], pivot: Int, floor: Int, edit memo: Memo) -> Selection? {
+  proved require @is_valid(), @is_pool(pool), @is_true(memo), pool.size > 1, pool.has(pivot)
   decreases (pool.size, 1)
   claim @settles(pool, floor, result) and @is_true(memo)
 
-  pivot = @most_clashing(pool)
   others = pool.filter(node => node != pivot)
   partners = others.filter(node => not @clashes[pivot][node])
   taken = @search_apart([pivot], partners, floor, edit memo)
