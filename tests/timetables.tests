@@ -1,0 +1,78 @@
+// Timetables, in which two bookings clash if they share an exam or a room. Many sets tie for the
+// best, and a search that tried them all wouldn't finish within a test's time limit.
+
+import modular { Choice, Graph, Tree }
+
+data Booking { exam: Int, room: Int }
+
+fn Booking.clashes_with(self, other: Booking) -> Bool { @exam == other.exam or @room == other.room }
+
+// Exam e can use the rooms `step * e + offset`, wrapping around.
+fn bookings_of(exam_count: Size, room_count: Size, step: Int, offsets: [Int]) -> List<Booking> {
+  List.filled_by(exam_count, exam => exam).flat_map(exam => {
+    rooms = offsets.map(offset => (step * exam + offset) % room_count)
+    rooms.sorted().map(room => Booking { exam, room })
+  })
+}
+
+fn all_bookings(exam_count: Size, room_count: Size) -> List<Booking> {
+  bookings_of(exam_count, room_count, 0, List.filled_by(room_count, room => room))
+}
+
+fn conflicts(bookings: [Booking]) -> Tree {
+  modular.decompose(Graph.from_rule(bookings.size, (a, b) => bookings[a].clashes_with(bookings[b])))
+}
+
+fn compatibility(bookings: [Booking]) -> Tree {
+  graph = Graph.from_rule(bookings.size, (a, b) => not bookings[a].clashes_with(bookings[b]))
+  modular.decompose(graph)
+}
+
+fn ones(bookings: [Booking]) -> List<Int> { List.filled(bookings.size, 1) }
+
+fn students(bookings: [Booking]) -> List<Int> { bookings.map(booking => 20 + booking.exam) }
+
+fn choice(nodes: [Int], total: Int) -> Choice { Choice { nodes, total } }
+
+test "each of ten exams gets the first free room of twelve" {
+  bookings = all_bookings(10, 12)
+  (tree, nodes) = (conflicts(bookings), [0, 13, 26, 39, 52, 65, 78, 91, 104, 117])
+  expect tree.choose(ones(bookings), :unlinked, limit: 120) == choice(nodes, 10)
+  expect compatibility(bookings).choose(ones(bookings), :linked, limit: 120) == choice(nodes, 10)
+  expect tree.choose(students(bookings), :unlinked, limit: 120) == choice(nodes, 245)
+  expect tree.choose(ones(bookings), :unlinked) fails :too_wide(0, 120)
+}
+
+test "bookings can be required and barred" {
+  bookings = all_bookings(10, 12)
+  expect conflicts(bookings).choose(ones(bookings), :unlinked, [119], [0], 120)
+    == choice([1, 12, 26, 39, 52, 65, 78, 91, 104, 119], 10)
+}
+
+test "ten rooms go to the first ten of twelve exams, or to the largest" {
+  bookings = all_bookings(12, 10)
+  tree = conflicts(bookings)
+  expect tree.choose(ones(bookings), :unlinked, limit: 120)
+    == choice([0, 11, 22, 33, 44, 55, 66, 77, 88, 99], 10)
+  expect tree.choose(students(bookings), :unlinked, limit: 120)
+    == choice([20, 31, 42, 53, 64, 75, 86, 97, 108, 119], 265)
+}
+
+test "each of 14 exams can use seven of 15 rooms" {
+  bookings = bookings_of(14, 15, 1, [0, 1, 3, 7, 8, 10, 12])
+  expect conflicts(bookings).choose(ones(bookings), :unlinked, limit: 120)
+    == choice([0, 7, 14, 22, 29, 37, 44, 52, 60, 67, 74, 81, 89, 96], 14)
+}
+
+test "60 bookings are within the usual limit, and so are 200 separate copies of them" {
+  (bookings, copies) = (bookings_of(12, 16, 3, [0, 1, 4, 9, 11]), each(1, 200))
+  one = conflicts(bookings).expand().edges()
+  var edges = List<(Int, Int)>(), nodes = List<Int>()
+  for start in 0..60 * copies by 60 {
+    edges.append(one.map(((a, b)) => (start + a, start + b)))
+    for node in [0, 5, 10, 15, 21, 27, 32, 38, 44, 45, 51, 58] { nodes.push(start + node) }
+  }
+
+  tree = modular.decompose(Graph.from_edges(60 * copies, edges))
+  expect tree.choose(List.filled(60 * copies, 1), :unlinked) == choice(nodes, 12 * copies)
+}
