@@ -19,25 +19,25 @@ pub table Order | stride: Int {
 // What each node weighs, by its place in the shape.
 pub type Weighing = equal | nearly_equal | few | scattered | rising | peaked
 
-fn Weighing.weight(self, place: Int, width: Int, edit rng: random.Rng) -> Int {
-  match self {
+fn Weighing.weights(self, count: Size) -> List<Int> {
+  var rng = random.new(1)
+  List.filled_by(count, place => match self {
     :equal => 1
     :nearly_equal => 1000 + rng.below(5)
     :few => 1 + rng.below(2)
     :scattered => 1 + rng.below(1_000_000_000)
-    :rising => 20 + place / 10
-    :peaked => 1 + min(place, width - place)
-  }
+    :rising => 20 + place
+    :peaked => 1 + min(place, count - place)
+  })
 }
 
-// Chooses from a shape that's given by the places that clash.
-fn choose(width: Size, order: Order, weighing: Weighing, clash: fn(Int, Int) -> Bool) {
-  var rng = random.new(1), places = List.filled_by(width, place => place)
+// Chooses from a shape that's given by the weight of each place, and the places that clash.
+fn choose(weights: [Int], order: Order, clash: fn(Int, Int) -> Bool) {
+  var rng = random.new(1), places = List.filled_by(weights.size, place => place)
   places.sort_by_int(place => place % order.stride)
   if order is :shuffled { rng.shuffle(edit places) }
-  graph = Graph.from_rule(width, (a, b) => clash(places[a], places[b]))
-  weights = places.map(place => weighing.weight(place, width, edit rng))
-  _ = modular.decompose(graph).choose(weights, :unlinked, limit: width)
+  tree = modular.decompose(Graph.from_rule(places.size, (a, b) => clash(places[a], places[b])))
+  _ = tree.choose(places.map(place => weights[place]), :unlinked, limit: places.size)
 }
 
 const chain_length = 1000
@@ -45,10 +45,48 @@ const chain_length = 1000
 // The work that's allowed for the square of the length. Cubic time takes ten times as much.
 const chain_work = 1000.0
 
-// The lines of `stet eval` call this.
+// The work that's allowed for a level of about 120 nodes, which is roughly a twentieth of a second.
+const level_work = 50_000_000.0
+
+// The lines of `stet eval` call this and the next two.
 pub fn chain(is_ring: Bool, order: Order, weighing: Weighing) {
-  choose(chain_length, order, weighing, (a, b) => {
+  choose(weighing.weights(chain_length), order, (a, b) => {
     (a - b).abs() == 1 or (is_ring and (a - b).abs() == chain_length - 1)
+  })
+}
+
+// Up to 120 bookings, drawn from anything between a full timetable and a very sparse one. The
+// weights go by exam, by room, by both or by booking.
+pub fn timetable(seed: u32, order: Order, weighing: Weighing) {
+  var rng = random.new(seed)
+  most = [12, 20, 40][rng.below(3)]
+  (exams, rooms) = (most - rng.below(most / 2), most - rng.below(most / 2))
+  var slots = List.filled_by(exams * rooms, slot => (slot / rooms, slot % rooms))
+  rng.shuffle(edit slots)
+  bookings = slots.first_items(120).sorted()
+  (scale, basis) = (weighing.weights(120), rng.below(4))
+  weights = List.filled_by(bookings.size, at => {
+    (exam, room) = bookings[at]
+    [scale[exam], scale[room], (scale[exam] + scale[room]) / 2, scale[at]][basis]
+  })
+
+  choose(weights, order, (a, b) => bookings[a].0 == bookings[b].0 or bookings[a].1 == bookings[b].1)
+}
+
+// These aren't timetables, but each has a great many best sets, and one that's easy to find.
+pub type Tied = queens | kings | box | overlapping_shifts | exams_apart
+
+pub fn tied(shape: Tied) {
+  choose(List.filled(if shape is :queens { 100 } else { 120 }, 1), :in_order, (a, b) => {
+    (down, across) = ((a / 10 - b / 10).abs(), (a % 10 - b % 10).abs())
+    match shape {
+      :queens => down == 0 or across == 0 or down == across
+      :kings => down <= 1 and across <= 1
+      :box =>
+        [a / 30 != b / 30, a / 6 % 5 != b / 6 % 5, a % 6 != b % 6].count(is_apart => is_apart) == 1
+      :overlapping_shifts => (a - b).abs() <= 2
+      :exams_apart => a / 12 == b / 12 or a % 12 == b % 12 or (a - b).abs() == 13
+    }
   })
 }
 
@@ -75,4 +113,6 @@ fn main() {
     chain_work * F64(chain_length * chain_length),
     "chain(each(false, true), each(Order.all), each(Weighing.all))",
   )
+  hold_to(level_work, "tied(each(Tied.all))")
+  hold_to(level_work, "timetable(u32(each(0..40)), each(:in_order, :shuffled), each(Weighing.all))")
 }
