@@ -5,8 +5,11 @@
 // and without its most troublesome node, which soon leaves a dense graph with few nodes, and a
 // sparse one in pieces that are searched separately. A floor is the weight that a pool's set has
 // to reach to be of any use, given the sets that were found before.
+//
+// The search looks only for a heavier set, and never for one that ties, since there can be millions
+// of those. ties.stet then finds the one that wins.
 
-part search_proof
+part ties, search_proof
 
 import ./selection { Selection, is_no_worse, is_set, total_of, weight_of }
 
@@ -14,7 +17,7 @@ import ./selection { Selection, is_no_worse, is_set, total_of, weight_of }
 // rivals are those that it clashes with, in ascending order.
 pub data Puzzle { weights: List<Int>, clashes: List<List<Bool>>, rivals: List<List<Int>> }
 
-// A pool's best set, or none if that weighs less than the floor.
+// One of a pool's heaviest sets, or none if that weighs less than the floor.
 data Finding { floor: Int, best: Selection? }
 
 // The pools that have been searched. Along a chain of nodes, the same few keep coming back.
@@ -38,10 +41,11 @@ pub fn Puzzle.solve(self) -> Selection {
 
   var memo = Memo()
   nodes = List.filled_by(@weights.size, node => node)
-  @search(nodes, 0, edit memo) else panic("the empty set weighs 0")
+  heaviest = @search(nodes, 0, edit memo) else panic("the empty set weighs 0")
+  @break_ties(nodes, heaviest, edit memo)
 }
 
-// Returns the pool's best set, or none if that weighs less than the floor.
+// Returns one of the pool's heaviest sets, or none if that weighs less than the floor.
 fn Puzzle.search(self, pool: [Int], floor: Int, edit memo: Memo) -> Selection? {
   proved require @is_valid(), @is_pool(pool), @is_true(memo)
   decreases (pool.size, 3)
@@ -58,7 +62,6 @@ fn Puzzle.search(self, pool: [Int], floor: Int, edit memo: Memo) -> Selection? {
     if known.floor <= floor { return none }
   }
 
-  // A pool that can only match the floor is still searched, since it may win the tie.
   if floor > 0 and @ceiling(pool) < floor { return none }
 
   (smaller, larger) = @split(pool)
@@ -128,20 +131,9 @@ fn Puzzle.branch(self, pool: [Int], pivot: Int, floor: Int, edit memo: Memo) -> 
   others = pool.filter(node => node != pivot)
   partners = others.filter(node => not @clashes[pivot][node])
   taken = @search_apart([pivot], partners, floor, edit memo)
-  skipped = @search(others, taken?.total else floor, edit memo)
-  is_taken = skipped is not some(other) or (taken is some(own) and own.beats(other))
+  skipped = @search(others, if taken is some(own) { own.total + 1 } else { floor }, edit memo)
   prove @is_covered(pool, [pivot] + partners, others)
-  proof better_branch_settles(
-    self,
-    pool,
-    [pivot] + partners,
-    others,
-    floor,
-    taken,
-    skipped,
-    is_taken,
-  )
-  if is_taken { taken } else { skipped }
+  skipped else taken
 }
 
 fn Puzzle.most_clashing(self, pool: [Int]) -> Int {

@@ -36,7 +36,7 @@ test "the search agrees with trying every set" (seed: u32) {
   expect in_order(puzzle.solve()) == plain_best(puzzle, nodes)
 }
 
-test "a pool's best set is found exactly if it reaches the floor, whatever was asked before" (
+test "a pool's heaviest set is found exactly if it reaches the floor, whatever was asked before" (
   seed: u32,
 ) {
   var rng = random.new(seed), memo = Memo()
@@ -46,7 +46,8 @@ test "a pool's best set is found exactly if it reaches the floor, whatever was a
   expect puzzle.ceiling(pool) >= best.total
   for excess in [2, 1, 2, 0, 1, -1] {
     found = puzzle.search(pool, best.total + excess, edit memo)
-    expect found.map(in_order) == if excess > 0 { none } else { best }
+    winner = found.map(heaviest => in_order(puzzle.break_ties(pool, heaviest, edit memo)))
+    expect found?.total == winner?.total and winner == if excess > 0 { none } else { best }
   }
 }
 

@@ -21,10 +21,16 @@ spec fn Puzzle.is_below(self, pool: [Int], floor: Int) -> Bool {
   }
 }
 
+spec fn Puzzle.is_heaviest(self, pool: [Int], set: Selection) -> Bool {
+  set.total == total_of(set.nodes, @weights)
+    and @allows(pool, set.nodes)
+    and @is_below(pool, set.total + 1)
+}
+
 // What `search` has to return.
 spec fn Puzzle.settles(self, pool: [Int], floor: Int, found: Selection?) -> Bool {
   match found {
-    some(best) => @is_best(pool, best) and best.total >= floor
+    some(best) => @is_heaviest(pool, best) and best.total >= floor
     none => @is_below(pool, floor)
   }
 }
@@ -99,40 +105,6 @@ proof fn sides_are_joined(
     if found is some(second) {
       prove puzzle.allows(these, first.nodes) and puzzle.allows(those, second.nodes)
       selection.ties_are_joined(first.nodes, second.nodes, near, far, rival)
-    }
-  }
-}
-
-proof fn better_branch_settles(
-  puzzle: Puzzle,
-  pool: [Int],
-  these: [Int],
-  those: [Int],
-  floor: Int,
-  first: Selection?,
-  second: Selection?,
-  is_first: Bool,
-) {
-  require puzzle.is_covered(pool, these, those), puzzle.settles(these, floor, first)
-  require puzzle.settles(those, first?.total else floor, second)
-  require if first is some(a) and second is some(b) {
-    if is_first {
-      is_no_worse(a.nodes, b.nodes, puzzle.weights)
-    } else {
-      is_no_worse(b.nodes, a.nodes, puzzle.weights)
-    }
-  } else {
-    is_first == (second is none)
-  }
-
-  claim puzzle.settles(pool, floor, if is_first { first } else { second })
-
-  if first is some(a) and second is some(b) {
-    (winner, loser) = if is_first { (a.nodes, b.nodes) } else { (b.nodes, a.nodes) }
-    prove every rival: List<Int> {
-      if puzzle.allows(pool, rival) { is_no_worse(winner, rival, puzzle.weights) }
-    } by {
-      selection.ties_are_transitive(winner, loser, rival)
     }
   }
 }

@@ -1,0 +1,50 @@
+// Turns any heaviest set into the one that wins the tie. It decides on the smallest node first, and
+// searches at most once for each node, however many sets tie.
+
+part of search
+
+fn Puzzle.break_ties(self, pool: [Int], heaviest: Selection, edit memo: Memo) -> Selection {
+  proved require @is_valid(), @is_pool(pool), @is_true(memo), @is_heaviest(pool, heaviest)
+  decreases (pool.size, 1)
+  claim @is_best(pool, result) and @is_true(memo)
+
+  if pool.size <= 1 { return Selection.of(pool, @weights) }
+
+  (smaller, larger) = @split(pool)
+
+  // allow(deep-input): the pool keeps shrinking, and starts no larger than the caller's limit.
+  if smaller.size > 0 {
+    return @break_ties_apart(smaller, larger, heaviest, edit memo)
+  }
+
+  first = pool.min() else panic("the pool has a node")
+  others = pool.filter(node => node != first)
+  partners = others.filter(node => not @clashes[first][node])
+  if heaviest.nodes.has(first) {
+    return @break_ties_apart([first], partners, heaviest, edit memo)
+  }
+
+  match @search_apart([first], partners, heaviest.total, edit memo) {
+    some(as_heavy) => @break_ties_apart([first], partners, as_heavy, edit memo)
+    none => @break_ties(others, heaviest, edit memo)
+  }
+}
+
+fn Puzzle.break_ties_apart(
+  self,
+  these: [Int],
+  those: [Int],
+  heaviest: Selection,
+  edit memo: Memo,
+) -> Selection {
+  proved require @is_valid(), @is_true(memo), @are_apart(these, those)
+  proved require @is_heaviest(these + those, heaviest)
+  proved require these.size == 1 or (these.size > 0 and those.size > 0)
+  decreases (max(these.size + those.size, 2), 0)
+  claim @is_best(these + those, result) and @is_true(memo)
+
+  is_near = @marks(these)
+  near = Selection.of(heaviest.nodes.filter(node => is_near[node]), @weights)
+  far = Selection.of(heaviest.nodes.filter(node => not is_near[node]), @weights)
+  @break_ties(these, near, edit memo).joined(@break_ties(those, far, edit memo))
+}
