@@ -62,7 +62,11 @@ fn Puzzle.search(self, pool: [Int], floor: Int, edit memo: Memo) -> Selection? {
     if known.floor <= floor { return none }
   }
 
-  if floor > 0 and @ceiling(pool) < floor { return none }
+  if @falls_short(pool, floor) { return none }
+
+  // When many sets tie, the first that comes to hand is often one of them.
+  guess = @first_fit(pool)
+  if guess.total >= floor and @falls_short(pool, guess.total + 1) { return guess }
 
   (smaller, larger) = @split(pool)
   finding = if smaller.is_empty() {
@@ -185,11 +189,28 @@ fn Puzzle.split(self, pool: [Int]) -> (List<Int>, List<Int>) {
   if piece.size <= rest.size { (piece, rest) } else { (rest, piece) }
 }
 
-// A weight that no set from the pool can pass. It pays off the nodes' weights in groups that all
-// clash with each other, and counts each payment once, since a set has at most one of a group.
-fn Puzzle.ceiling(self, pool: [Int]) -> Int {
+// Takes each node that doesn't clash with one that was taken before it.
+fn Puzzle.first_fit(self, pool: [Int]) -> Selection {
   proved require @is_valid(), @is_pool(pool)
-  claim @is_below(pool, result + 1)
+  claim @allows(pool, result.nodes) and result.total == total_of(result.nodes, @weights)
+
+  var is_free = @marks(pool), nodes = List<Int>()
+  for node in pool {
+    if not is_free[node] { continue }
+    nodes.push(node)
+    row = @clashes[node]
+    for other in @nearby(node, pool) { is_free[other] &= not row[other] }
+  }
+
+  Selection.of(nodes, @weights)
+}
+
+// Returns true if it can show that no set from the pool reaches the floor. It pays off the nodes'
+// weights in groups that all clash with each other. A set has at most one of a group, so none
+// weighs more than the sum of the payments.
+fn Puzzle.falls_short(self, pool: [Int], floor: Int) -> Bool {
+  proved require @is_valid(), @is_pool(pool)
+  claim if result { @is_below(pool, floor) }
 
   var unpaid = List.filled(@weights.size, 0), paid = 0
   for node in pool { unpaid[node] = @weights[node] }
@@ -199,12 +220,13 @@ fn Puzzle.ceiling(self, pool: [Int]) -> Int {
 
     payment = unpaid[first]
     if payment == 0 { continue }
-    @pay_group(first, @nearby(first, pool[at..]), payment, edit unpaid)
     paid += payment
+    if paid >= floor { return false }
+    @pay_group(first, @nearby(first, pool[at..]), payment, edit unpaid)
   }
 
   proof all_is_paid(self, pool, paid, unpaid)
-  paid
+  paid < floor
 }
 
 // Pays the first node, and each candidate that's still owed and clashes with all those paid so far.

@@ -43,7 +43,7 @@ test "a pool's heaviest set is found exactly if it reaches the floor, whatever w
   puzzle = random_puzzle(edit rng)
   pool = List.filled_by(puzzle.weights.size, node => node).filter(_ => rng.below(5) > 0)
   best = plain_best(puzzle, pool)
-  expect puzzle.ceiling(pool) >= best.total
+  expect not puzzle.falls_short(pool, best.total)
   for excess in [2, 1, 2, 0, 1, -1] {
     found = puzzle.search(pool, best.total + excess, edit memo)
     winner = found.map(heaviest => in_order(puzzle.break_ties(pool, heaviest, edit memo)))

@@ -1,5 +1,5 @@
 // Proves that each step of the search keeps the best set: branching, searching two sides apart, and
-// giving up on a pool whose ceiling is too low.
+// giving up on a pool that falls short.
 
 part of search
 

@@ -6,6 +6,7 @@ part of search
 fn Puzzle.break_ties(self, pool: [Int], heaviest: Selection, edit memo: Memo) -> Selection {
   proved require @is_valid(), @is_pool(pool), @is_true(memo), @is_heaviest(pool, heaviest)
   decreases (pool.size, 1)
+  claim terminates
   claim @is_best(pool, result) and @is_true(memo)
 
   if pool.size <= 1 { return Selection.of(pool, @weights) }
