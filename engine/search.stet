@@ -12,6 +12,7 @@
 part ties, search_proof
 
 import ./selection { Selection, is_no_worse, is_set, total_of, weight_of }
+import ./timetable { Price, Timetable }
 
 // Each weight is above zero. The table is symmetric, and no node clashes with itself. A node's
 // rivals are those that it clashes with, in ascending order.
@@ -65,7 +66,7 @@ fn Puzzle.search(self, pool: [Int], floor: Int, edit memo: Memo) -> Selection? {
   if @falls_short(pool, floor) { return none }
 
   // When many sets tie, the first that comes to hand is often one of them.
-  guess = @first_fit(pool)
+  guess = @first_fit(pool, pool)
   if guess.total >= floor and @falls_short(pool, guess.total + 1) { return guess }
 
   (smaller, larger) = @split(pool)
@@ -124,7 +125,23 @@ fn Puzzle.search_piece(self, pool: [Int], floor: Int, edit memo: Memo) -> Findin
     return Finding { floor: 0, best: @branch(pool, pivot, 0, edit memo) }
   }
 
+  if @solve_timetable(pool) is some(best) { return Finding { floor: 0, best } }
   Finding { floor, best: @branch(pool, pivot, floor, edit memo) }
+}
+
+// Returns a heaviest set if the pool is a timetable, which branching can take minutes over.
+fn Puzzle.solve_timetable(self, pool: [Int]) -> Selection? {
+  proved require @is_valid(), @is_pool(pool)
+  claim if result is some(best) { @is_heaviest(pool, best) }
+
+  is_in_pool = @marks(pool)
+  found = try Timetable.of(pool, @weights.size, a => {
+    @nearby(a, pool).filter(b => is_in_pool[b] & @clashes[a][b])
+  })
+
+  plan = found.plan(@weights)
+  best = @first_fit(pool, plan.nodes)
+  if @falls_short(pool, best.total + 1, plan.prices) { best } else { none }
 }
 
 fn Puzzle.branch(self, pool: [Int], pivot: Int, floor: Int, edit memo: Memo) -> Selection? {
@@ -189,15 +206,16 @@ fn Puzzle.split(self, pool: [Int]) -> (List<Int>, List<Int>) {
   if piece.size <= rest.size { (piece, rest) } else { (rest, piece) }
 }
 
-// Takes each node that doesn't clash with one that was taken before it.
-fn Puzzle.first_fit(self, pool: [Int]) -> Selection {
+// Takes each candidate that's in the pool, and doesn't clash with one that was taken before it.
+fn Puzzle.first_fit(self, pool: [Int], candidates: [Int]) -> Selection {
   proved require @is_valid(), @is_pool(pool)
   claim @allows(pool, result.nodes) and result.total == total_of(result.nodes, @weights)
 
   var is_free = @marks(pool), nodes = List<Int>()
-  for node in pool {
+  for node in candidates {
     if not is_free[node] { continue }
     nodes.push(node)
+    is_free[node] = false
     row = @clashes[node]
     for other in @nearby(node, pool) { is_free[other] &= not row[other] }
   }
@@ -207,13 +225,20 @@ fn Puzzle.first_fit(self, pool: [Int]) -> Selection {
 
 // Returns true if it can show that no set from the pool reaches the floor. It pays off the nodes'
 // weights in groups that all clash with each other. A set has at most one of a group, so none
-// weighs more than the sum of the payments.
-fn Puzzle.falls_short(self, pool: [Int], floor: Int) -> Bool {
+// weighs more than the sum of the payments. Any prices that it's given are paid first.
+fn Puzzle.falls_short(self, pool: [Int], floor: Int, prices: [Price] = []) -> Bool {
   proved require @is_valid(), @is_pool(pool)
   claim if result { @is_below(pool, floor) }
 
   var unpaid = List.filled(@weights.size, 0), paid = 0
   for node in pool { unpaid[node] = @weights[node] }
+  for price in prices {
+    invariant @is_paid(pool, paid, unpaid)
+
+    paid += price.amount
+    @pay_group(price.nodes[0], price.nodes, price.amount, edit unpaid)
+  }
+
   for at, first in pool {
     // No set weighs more than what's been paid, and what its own nodes are still owed.
     invariant @is_paid(pool, paid, unpaid)
