@@ -27,6 +27,9 @@ type Memo = Map<List<Int>, Finding>
 // A memo is emptied at this size, so that a long search doesn't fill the memory.
 const memo_capacity = 250_000
 
+// Most pools are smaller than this, and it's quicker to branch on them than to ask what they are.
+const least_timetable = 24
+
 pub fn Puzzle.new(take weights: List<Int>, take clashes: List<List<Bool>>) -> Puzzle {
   claim result.weights == weights and result.clashes == clashes and result.lists_rivals()
 
@@ -129,11 +132,12 @@ fn Puzzle.search_piece(self, pool: [Int], floor: Int, edit memo: Memo) -> Findin
   Finding { floor, best: @branch(pool, pivot, floor, edit memo) }
 }
 
-// Returns a heaviest set if the pool is a timetable, which branching can take minutes over.
+// Returns a heaviest set if the pool is a large timetable, which branching can take minutes over.
 fn Puzzle.solve_timetable(self, pool: [Int]) -> Selection? {
   proved require @is_valid(), @is_pool(pool)
   claim if result is some(best) { @is_heaviest(pool, best) }
 
+  if pool.size < least_timetable { return none }
   is_in_pool = @marks(pool)
   found = try Timetable.of(pool, @weights.size, a => {
     @nearby(a, pool).filter(b => is_in_pool[b] & @clashes[a][b])
