@@ -9,9 +9,9 @@
 // The search looks only for a heavier set, and never for one that ties, since there can be millions
 // of those. ties.stet then finds the one that wins.
 
-part ties, search_proof
+part ties, search_proof, ties_proof
 
-import ./selection { Selection, is_no_worse, is_set, total_of, weight_of }
+import ./selection { Selection, is_no_worse, is_set, total_of, weight_of, wins_tie }
 import ./timetable { Price, Timetable }
 
 // Each weight is above zero. The table is symmetric, and no node clashes with itself. A node's
@@ -80,10 +80,7 @@ fn Puzzle.search(self, pool: [Int], floor: Int, edit memo: Memo) -> Selection? {
     Finding { floor, best: @search_apart(smaller, larger, floor, edit memo) }
   }
 
-  proof if smaller.size > 0 {
-    order_is_ignored(self, smaller + larger, pool, floor, finding.best)
-  }
-
+  proof order_is_ignored(self, smaller + larger, pool)
   if memo.size >= memo_capacity { memo.clear() }
   memo[pool] = finding
   reaching(try finding.best, floor)
@@ -182,6 +179,11 @@ fn Puzzle.marks(self, pool: [Int]) -> List<Bool> {
 // Where to look for a node's rivals in a pool. Going through the whole pool for each node would
 // make a long, sparse one take quadratic time.
 fn Puzzle.nearby(self, node: Int, pool: [Int]) -> [Int] {
+  proved require @is_valid()
+  claim every other in pool {
+    not @clash(node, other) or other >= @weights.size or result.has(other)
+  }
+
   if @rivals[node].size < pool.size { @rivals[node] } else { pool }
 }
 
@@ -195,9 +197,27 @@ fn Puzzle.split(self, pool: [Int]) -> (List<Int>, List<Int>) {
 
   var is_left = @marks(pool[1..]), pending: List<Int> = [pool[0]], found = 1
   while pending.pop() is some(reached) {
+    invariant not is_left[pool[0]] and every node, mark in is_left { not mark or pool.has(node) }
+    invariant every a in pool {
+      is_left[a] or pending.has(a) or every b in pool { not (is_left[b] and @clash(a, b)) }
+    }
+
+    decreases is_left.count(mark => mark) + pending.size
+
     if found == pool.size { return ([], pool) }
     row = @clashes[reached]
-    for node in @nearby(reached, pool) {
+    nearby = @nearby(reached, pool)
+    spec (was_left, was_pending) = (is_left, pending)
+    for at, node in nearby {
+      invariant every a, mark in is_left {
+        if mark { was_left[a] } else { not was_left[a] or pending.has(a) }
+      }
+
+      invariant every a in was_pending { pending.has(a) }
+      invariant every b in nearby[..at] { not (is_left[b] and @clash(reached, b)) }
+      invariant is_left.count(mark => mark) + pending.size
+        == was_left.count(mark => mark) + was_pending.size
+
       if is_left[node] & row[node] {
         is_left[node] = false
         pending.push(node)
@@ -207,6 +227,7 @@ fn Puzzle.split(self, pool: [Int]) -> (List<Int>, List<Int>) {
   }
 
   (piece, rest) = (pool.filter(node => not is_left[node]), pool.filter(node => is_left[node]))
+  proof pigeonhole(piece + rest, node => node, pool)
   if piece.size <= rest.size { (piece, rest) } else { (rest, piece) }
 }
 
@@ -217,11 +238,28 @@ fn Puzzle.first_fit(self, pool: [Int], candidates: [Int]) -> Selection {
 
   var is_free = @marks(pool), nodes = List<Int>()
   for node in candidates {
+    invariant @allows(pool, nodes)
+    invariant every b, mark in is_free {
+      if mark {
+        pool.has(b) and every a in nodes { a != b and not @clash(a, b) }
+      }
+    }
+
     if not is_free[node] { continue }
     nodes.push(node)
     is_free[node] = false
     row = @clashes[node]
-    for other in @nearby(node, pool) { is_free[other] &= not row[other] }
+    nearby = @nearby(node, pool)
+    spec was_free = is_free
+    for at, other in nearby {
+      invariant every b, mark in is_free {
+        if mark { was_free[b] }
+      }
+
+      invariant every b in nearby[..at] { not (is_free.get(b) == true and @clash(node, b)) }
+
+      is_free[other] &= not row[other]
+    }
   }
 
   Selection.of(nodes, @weights)

@@ -59,16 +59,36 @@ proof fn all_is_best(puzzle: Puzzle, pool: [Int]) {
   claim puzzle.is_unbeaten(pool, pool)
 }
 
-proof fn order_is_ignored(
+proof fn order_is_ignored(puzzle: Puzzle, these: [Int], those: [Int]) {
+  require every node: Int { these.has(node) == those.has(node) }
+  claim every set: List<Int> { puzzle.allows(these, set) == puzzle.allows(those, set) }
+}
+
+// A set from two pools that are apart is any set from each.
+proof fn set_is_divided(
   puzzle: Puzzle,
   these: [Int],
   those: [Int],
-  floor: Int,
-  found: Selection?,
+  set: [Int],
+  near: [Int],
+  far: [Int],
 ) {
-  require puzzle.settles(these, floor, found),
-    every node: Int { these.has(node) == those.has(node) }
-  claim puzzle.settles(those, floor, found)
+  require puzzle.allows(these + those, set)
+  require near == set.filter(node => these.has(node)),
+    far == set.filter(node => not these.has(node))
+  claim puzzle.allows(these, near) and puzzle.allows(those, far)
+  claim total_of(set, puzzle.weights)
+    == total_of(near, puzzle.weights) + total_of(far, puzzle.weights)
+}
+
+proof fn sets_are_joined(puzzle: Puzzle, these: [Int], those: [Int], near: [Int], far: [Int]) {
+  require puzzle.are_apart(these, those), puzzle.allows(these, near), puzzle.allows(those, far)
+  claim puzzle.allows(these + those, near + far)
+  claim total_of(near + far, puzzle.weights)
+    == total_of(near, puzzle.weights) + total_of(far, puzzle.weights)
+  claim near.size + far.size <= puzzle.weights.size
+
+  pigeonhole_in_range(near + far, node => node, 0, puzzle.weights.size)
 }
 
 proof fn sides_are_joined(
@@ -79,33 +99,27 @@ proof fn sides_are_joined(
   first: Selection,
   found: Selection?,
 ) {
-  require puzzle.are_apart(these, those), puzzle.is_best(these, first)
+  require puzzle.are_apart(these, those), puzzle.is_heaviest(these, first)
   require puzzle.settles(those, floor - first.total, found)
-  claim match found {
-    some(second) => puzzle.is_unbeaten(these + those, first.nodes + second.nodes)
-    none => puzzle.is_below(these + those, floor)
+  claim if found is some(second) { puzzle.allows(these + those, first.nodes + second.nodes) }
+  claim puzzle.is_below(
+    these + those,
+    if found is some(second) { first.total + second.total + 1 } else { floor },
+  )
+
+  if found is some(second) {
+    sets_are_joined(puzzle, these, those, first.nodes, second.nodes)
   }
 
-  weights = puzzle.weights
-  prove if found is some(second) { puzzle.allows(these + those, first.nodes + second.nodes) }
   prove every rival: List<Int> {
     if puzzle.allows(these + those, rival) {
-      match found {
-        some(second) => is_no_worse(first.nodes + second.nodes, rival, weights)
-        none => total_of(rival, weights) < floor
-      }
+      total_of(rival, puzzle.weights)
+        < if found is some(second) { first.total + second.total + 1 } else { floor }
     }
   } by {
     near = rival.filter(node => these.has(node))
     far = rival.filter(node => not these.has(node))
-    prove total_of(rival, weights) == total_of(near, weights) + total_of(far, weights)
-    prove puzzle.allows(these, near)
-    prove puzzle.allows(those, far)
-    prove is_no_worse(first.nodes, near, weights)
-    if found is some(second) {
-      prove puzzle.allows(these, first.nodes) and puzzle.allows(those, second.nodes)
-      selection.ties_are_joined(first.nodes, second.nodes, near, far, rival)
-    }
+    set_is_divided(puzzle, these, those, rival, near, far)
   }
 }
 

@@ -9,9 +9,13 @@ fn Puzzle.break_ties(self, pool: [Int], heaviest: Selection, edit memo: Memo) ->
   claim terminates
   claim @is_best(pool, result) and @is_true(memo)
 
-  if pool.size <= 1 { return Selection.of(pool, @weights) }
+  if pool.size <= 1 {
+    proof all_is_best(self, pool)
+    return Selection.of(pool, @weights)
+  }
 
   (smaller, larger) = @split(pool)
+  proof order_is_ignored(self, smaller + larger, pool)
 
   // allow(deep-input): the pool keeps shrinking, and starts no larger than the caller's limit.
   if smaller.size > 0 {
@@ -21,13 +25,21 @@ fn Puzzle.break_ties(self, pool: [Int], heaviest: Selection, edit memo: Memo) ->
   first = pool.min() else panic("the pool has a node")
   others = pool.filter(node => node != first)
   partners = others.filter(node => not @clashes[first][node])
-  if heaviest.nodes.has(first) {
-    return @break_ties_apart([first], partners, heaviest, edit memo)
+  prove @is_covered(pool, [first] + partners, others)
+  with_first: Selection? = if heaviest.nodes.has(first) {
+    copy heaviest
+  } else {
+    @search_apart([first], partners, heaviest.total, edit memo)
   }
 
-  match @search_apart([first], partners, heaviest.total, edit memo) {
-    some(as_heavy) => @break_ties_apart([first], partners, as_heavy, edit memo)
-    none => @break_ties(others, heaviest, edit memo)
+  if with_first is some(as_heavy) {
+    winner = @break_ties_apart([first], partners, as_heavy, edit memo)
+    proof smallest_is_taken(self, pool, first, partners, others, as_heavy, winner.nodes)
+    winner
+  } else {
+    winner = @break_ties(others, heaviest, edit memo)
+    proof smallest_is_skipped(self, pool, [first] + partners, others, heaviest, winner.nodes)
+    winner
   }
 }
 
@@ -47,5 +59,9 @@ fn Puzzle.break_ties_apart(
   is_near = @marks(these)
   near = Selection.of(heaviest.nodes.filter(node => is_near[node]), @weights)
   far = Selection.of(heaviest.nodes.filter(node => not is_near[node]), @weights)
-  @break_ties(these, near, edit memo).joined(@break_ties(those, far, edit memo))
+  proof sides_are_heaviest(self, these, those, heaviest, near.nodes, far.nodes)
+  first = @break_ties(these, near, edit memo)
+  second = @break_ties(those, far, edit memo)
+  proof winners_are_joined(self, these, those, first.nodes, second.nodes)
+  first.joined(second)
 }
