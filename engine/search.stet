@@ -9,7 +9,7 @@
 // The search looks only for a heavier set, and never for one that ties, since there can be millions
 // of those. ties.stet then finds the one that wins.
 
-part ties, search_proof, ties_proof
+part bounds, ties, search_proof, ties_proof
 
 import ./selection { Selection, is_no_worse, is_set, total_of, weight_of, wins_tie }
 import ./timetable { Price, Timetable }
@@ -26,9 +26,6 @@ type Memo = Map<List<Int>, Finding>
 
 // A memo is emptied at this size, so that a long search doesn't fill the memory.
 const memo_capacity = 250_000
-
-// Most pools are smaller than this, and it's quicker to branch on them than to ask what they are.
-const least_timetable = 24
 
 pub fn Puzzle.new(take weights: List<Int>, take clashes: List<List<Bool>>) -> Puzzle {
   claim result.weights == weights and result.clashes == clashes and result.lists_rivals()
@@ -129,22 +126,6 @@ fn Puzzle.search_piece(self, pool: [Int], floor: Int, edit memo: Memo) -> Findin
   Finding { floor, best: @branch(pool, pivot, floor, edit memo) }
 }
 
-// Returns a heaviest set if the pool is a large timetable, which branching can take minutes over.
-fn Puzzle.solve_timetable(self, pool: [Int]) -> Selection? {
-  proved require @is_valid(), @is_pool(pool)
-  claim if result is some(best) { @is_heaviest(pool, best) }
-
-  if pool.size < least_timetable { return none }
-  is_in_pool = @marks(pool)
-  found = try Timetable.of(pool, @weights.size, a => {
-    @nearby(a, pool).filter(b => is_in_pool[b] & @clashes[a][b])
-  })
-
-  plan = found.plan(@weights)
-  best = @first_fit(pool, plan.nodes)
-  if @falls_short(pool, best.total + 1, plan.prices) { best } else { none }
-}
-
 fn Puzzle.branch(self, pool: [Int], pivot: Int, floor: Int, edit memo: Memo) -> Selection? {
   proved require @is_valid(), @is_pool(pool), @is_true(memo), pool.size > 1, pool.has(pivot)
   decreases (pool.size, 1)
@@ -229,106 +210,6 @@ fn Puzzle.split(self, pool: [Int]) -> (List<Int>, List<Int>) {
   (piece, rest) = (pool.filter(node => not is_left[node]), pool.filter(node => is_left[node]))
   proof pigeonhole(piece + rest, node => node, pool)
   if piece.size <= rest.size { (piece, rest) } else { (rest, piece) }
-}
-
-// Takes each candidate that's in the pool, and doesn't clash with one that was taken before it.
-fn Puzzle.first_fit(self, pool: [Int], candidates: [Int]) -> Selection {
-  proved require @is_valid(), @is_pool(pool)
-  claim @allows(pool, result.nodes) and result.total == total_of(result.nodes, @weights)
-
-  var is_free = @marks(pool), nodes = List<Int>()
-  for node in candidates {
-    invariant @allows(pool, nodes)
-    invariant every b, mark in is_free {
-      if mark {
-        pool.has(b) and every a in nodes { a != b and not @clash(a, b) }
-      }
-    }
-
-    if not is_free[node] { continue }
-    nodes.push(node)
-    is_free[node] = false
-    row = @clashes[node]
-    nearby = @nearby(node, pool)
-    spec was_free = is_free
-    for at, other in nearby {
-      invariant every b, mark in is_free {
-        if mark { was_free[b] }
-      }
-
-      invariant every b in nearby[..at] { not (is_free.get(b) == true and @clash(node, b)) }
-
-      is_free[other] &= not row[other]
-    }
-  }
-
-  Selection.of(nodes, @weights)
-}
-
-// Returns true if it can show that no set from the pool reaches the floor. It pays off the nodes'
-// weights in groups that all clash with each other. A set has at most one of a group, so none
-// weighs more than the sum of the payments. Any prices that it's given are paid first.
-fn Puzzle.falls_short(self, pool: [Int], floor: Int, prices: [Price] = []) -> Bool {
-  proved require @is_valid(), @is_pool(pool)
-  claim if result { @is_below(pool, floor) }
-
-  var unpaid = List.filled(@weights.size, 0), paid = 0
-  for node in pool { unpaid[node] = @weights[node] }
-  for price in prices {
-    invariant @is_paid(pool, paid, unpaid)
-
-    paid += price.amount
-    @pay_group(price.nodes[0], price.nodes, price.amount, edit unpaid)
-  }
-
-  for at, first in pool {
-    // No set weighs more than what's been paid, and what its own nodes are still owed.
-    invariant @is_paid(pool, paid, unpaid)
-
-    payment = unpaid[first]
-    if payment == 0 { continue }
-    paid += payment
-    if paid >= floor { return false }
-    @pay_group(first, @nearby(first, pool[at..]), payment, edit unpaid)
-  }
-
-  proof all_is_paid(self, pool, paid, unpaid)
-  paid < floor
-}
-
-// Pays the first node, and each candidate that's still owed and clashes with all those paid so far.
-fn Puzzle.pay_group(self, first: Int, candidates: [Int], payment: Int, edit unpaid: [Int]) {
-  proved require @is_valid(), payment >= 0, every amount in unpaid { amount >= 0 }
-  claim unpaid.get(first) == max((old unpaid)[first] - payment, 0)
-    and every node, amount in unpaid { 0 <= amount <= (old unpaid)[node] }
-  claim every set: List<Int> {
-    if @has_no_clash(set) { total_of(set, old unpaid) <= total_of(set, unpaid) + payment }
-  }
-
-  var others = List<Int>()
-  row = @clashes[first]
-  unpaid[first] = max(unpaid[first] - payment, 0)
-  for node in candidates {
-    invariant every each in 0..unpaid.size {
-      unpaid[each]
-        == if each == first or others.has(each) {
-          max((old unpaid)[each] - payment, 0)
-        } else {
-          (old unpaid)[each]
-        }
-    }
-
-    if ((unpaid[node] > 0) & row[node]) and others.all(other => @clashes[other][node]) {
-      others.push(node)
-      unpaid[node] = max(unpaid[node] - payment, 0)
-    }
-  }
-
-  prove every set: List<Int> {
-    if @has_no_clash(set) { total_of(set, old unpaid) <= total_of(set, unpaid) + payment }
-  } by {
-    group_is_met_once(self, set, [first] + others, payment, old unpaid, unpaid)
-  }
 }
 
 pub spec fn Puzzle.clash(self, a: Int, b: Int) -> Bool {
