@@ -156,3 +156,18 @@ test "a level that's wider than the usual limit gets the model's answer" (seed: 
   (tree, question) = (modular.decompose(graph), Question { graph, weights, together, limit: 80 })
   expect question.ask(tree) == :chosen(question.plain_choice())
 }
+
+test "a timetable in any order gets the model's answers" (seed: u32) {
+  set_time_limit(120s)
+  var rng = random.new(seed), slots = List.filled_by(36, slot => slot)
+  rng.shuffle(edit slots)
+  rooms = [4, 6, 9][rng.below(3)]
+  graph = Graph.from_rule(26 + rng.below(5), (a, b) => {
+    slots[a] / rooms == slots[b] / rooms or slots[a] % rooms == slots[b] % rooms
+  })
+
+  weights = List.filled_by(graph.node_count(), _ => 1 + rng.below(3))
+  (tree, question) = (modular.decompose(graph), Question { graph, weights, together: :unlinked })
+  expect question.ask(tree) == :chosen(question.plain_choice())
+  expect_plain_answers(graph, 3, edit rng)
+}
