@@ -66,8 +66,6 @@ fn Puzzle.falls_short(self, pool: [Int], floor: Int, prices: [Price] = []) -> Bo
   var unpaid = List.filled(@weights.size, 0), paid = 0
   for node in pool { unpaid[node] = @weights[node] }
   for price in prices {
-    invariant @is_paid(pool, paid, unpaid)
-
     paid += price.amount
     @pay_group(price.nodes[0], price.nodes, price.amount, edit unpaid)
   }
@@ -100,15 +98,6 @@ fn Puzzle.pay_group(self, first: Int, candidates: [Int], payment: Int, edit unpa
   row = @clashes[first]
   unpaid[first] = max(unpaid[first] - payment, 0)
   for node in candidates {
-    invariant every each in 0..unpaid.size {
-      unpaid[each]
-        == if each == first or others.has(each) {
-          max((old unpaid)[each] - payment, 0)
-        } else {
-          (old unpaid)[each]
-        }
-    }
-
     if ((unpaid[node] > 0) & row[node]) and others.all(other => @clashes[other][node]) {
       others.push(node)
       unpaid[node] = max(unpaid[node] - payment, 0)

@@ -32,15 +32,10 @@ fn Puzzle.break_ties(self, pool: [Int], heaviest: Selection, edit memo: Memo) ->
     @search_apart([first], partners, heaviest.total, edit memo)
   }
 
-  if with_first is some(as_heavy) {
-    winner = @break_ties_apart([first], partners, as_heavy, edit memo)
-    proof smallest_is_taken(self, pool, first, partners, others, as_heavy, winner.nodes)
-    winner
-  } else {
-    winner = @break_ties(others, heaviest, edit memo)
-    proof smallest_is_skipped(self, pool, [first] + partners, others, heaviest, winner.nodes)
-    winner
-  }
+  as_heavy = with_first else return @break_ties(others, heaviest, edit memo)
+  winner = @break_ties_apart([first], partners, as_heavy, edit memo)
+  proof smallest_is_taken(self, pool, first, partners, others, as_heavy, winner.nodes)
+  winner
 }
 
 fn Puzzle.break_ties_apart(

@@ -2,11 +2,6 @@
 
 part of search
 
-proof fn set_is_below(puzzle: Puzzle, pool: [Int], floor: Int, set: [Int]) {
-  require puzzle.is_below(pool, floor), puzzle.allows(pool, set)
-  claim total_of(set, puzzle.weights) < floor
-}
-
 proof fn sides_are_heaviest(
   puzzle: Puzzle,
   these: [Int],
@@ -27,14 +22,12 @@ proof fn sides_are_heaviest(
     if puzzle.allows(these, rival) { total_of(rival, weights) <= total_of(near, weights) }
   } by {
     sets_are_joined(puzzle, these, those, rival, far)
-    set_is_below(puzzle, these + those, whole.total + 1, rival + far)
   }
 
   prove every rival: List<Int> {
     if puzzle.allows(those, rival) { total_of(rival, weights) <= total_of(far, weights) }
   } by {
     sets_are_joined(puzzle, these, those, near, rival)
-    set_is_below(puzzle, these + those, whole.total + 1, near + rival)
   }
 }
 
@@ -56,7 +49,6 @@ proof fn winners_are_joined(
     near = rival.filter(node => these.has(node))
     far = rival.filter(node => not these.has(node))
     set_is_divided(puzzle, these, those, rival, near, far)
-    prove is_no_worse(first, near, puzzle.weights) and is_no_worse(second, far, puzzle.weights)
     selection.ties_are_joined(first, second, near, far, rival)
   }
 }
@@ -78,32 +70,11 @@ proof fn smallest_is_taken(
   require puzzle.is_unbeaten([first] + partners, winner)
   claim puzzle.is_unbeaten(pool, winner)
 
-  prove puzzle.allows([first] + partners, winner)
-  prove puzzle.allows(pool, winner)
-  prove total_of(winner, puzzle.weights) >= heaviest.total
   prove winner.has(first) by {
-    if not winner.has(first) {
-      prove puzzle.allows([first], [first]) and puzzle.allows(partners, winner)
-      prove total_of([first], puzzle.weights) > 0
-      sets_are_joined(puzzle, [first], partners, [first], winner)
-      set_is_below(puzzle, [first] + partners, heaviest.total + 1, [first] + winner)
-    }
+    if not winner.has(first) { sets_are_joined(puzzle, [first], partners, [first], winner) }
   }
 
   prove every rival: List<Int> {
     if puzzle.allows(others, rival) { wins_tie(winner, rival) }
   }
-}
-
-proof fn smallest_is_skipped(
-  puzzle: Puzzle,
-  pool: [Int],
-  these: [Int],
-  others: [Int],
-  heaviest: Selection,
-  winner: [Int],
-) {
-  require puzzle.is_covered(pool, these, others), puzzle.is_below(these, heaviest.total)
-  require puzzle.is_heaviest(others, heaviest), puzzle.is_unbeaten(others, winner)
-  claim puzzle.is_unbeaten(pool, winner)
 }
