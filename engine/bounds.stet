@@ -3,20 +3,16 @@
 
 part of search
 
-// Most pools are smaller than this, and it's quicker to branch on them than to ask what they are.
-const least_timetable = 24
+// It's quicker to branch on a smaller pool than to ask whether it's a timetable.
+const least_timetable = 12
 
-// Returns a heaviest set if the pool is a large timetable, which branching can take minutes over.
+// Returns a heaviest set if the pool is a timetable, which branching can take minutes over.
 fn Puzzle.solve_timetable(self, pool: [Int]) -> Selection? {
   proved require @is_valid(), @is_pool(pool)
   claim if result is some(best) { @is_heaviest(pool, best) }
 
   if pool.size < least_timetable { return none }
-  is_in_pool = @marks(pool)
-  found = try Timetable.of(pool, @weights.size, a => {
-    @nearby(a, pool).filter(b => is_in_pool[b] & @clashes[a][b])
-  })
-
+  found = try Timetable.of(pool, @marks(pool), @rivals)
   plan = found.plan(@weights)
   best = @first_fit(pool, plan.nodes)
   if @falls_short(pool, best.total + 1, plan.prices) { best } else { none }
@@ -63,11 +59,11 @@ fn Puzzle.falls_short(self, pool: [Int], floor: Int, prices: [Price] = []) -> Bo
   proved require @is_valid(), @is_pool(pool)
   claim if result { @is_below(pool, floor) }
 
-  var unpaid = List.filled(@weights.size, 0), paid = 0
+  var unpaid = List.filled(@weights.size, 0), paid = 0, scratch = List<Int>()
   for node in pool { unpaid[node] = @weights[node] }
   for price in prices {
     paid += price.amount
-    @pay_group(price.nodes[0], price.nodes, price.amount, edit unpaid)
+    @pay_group(price.nodes[0], price.nodes, price.amount, edit unpaid, edit scratch)
   }
 
   for at, first in pool {
@@ -78,7 +74,7 @@ fn Puzzle.falls_short(self, pool: [Int], floor: Int, prices: [Price] = []) -> Bo
     if payment == 0 { continue }
     paid += payment
     if paid >= floor { return false }
-    @pay_group(first, @nearby(first, pool[at..]), payment, edit unpaid)
+    @pay_group(first, @nearby(first, pool[at..]), payment, edit unpaid, edit scratch)
   }
 
   proof all_is_paid(self, pool, paid, unpaid)
@@ -86,7 +82,15 @@ fn Puzzle.falls_short(self, pool: [Int], floor: Int, prices: [Price] = []) -> Bo
 }
 
 // Pays the first node, and each candidate that's still owed and clashes with all those paid so far.
-fn Puzzle.pay_group(self, first: Int, candidates: [Int], payment: Int, edit unpaid: [Int]) {
+// It lists those in `others`, which is passed in only to save allocating it for each group.
+fn Puzzle.pay_group(
+  self,
+  first: Int,
+  candidates: [Int],
+  payment: Int,
+  edit unpaid: [Int],
+  edit others: List<Int>,
+) {
   proved require @is_valid(), payment >= 0, every amount in unpaid { amount >= 0 }
   claim unpaid.get(first) == max((old unpaid)[first] - payment, 0)
     and every node, amount in unpaid { 0 <= amount <= (old unpaid)[node] }
@@ -94,7 +98,7 @@ fn Puzzle.pay_group(self, first: Int, candidates: [Int], payment: Int, edit unpa
     if @has_no_clash(set) { total_of(set, old unpaid) <= total_of(set, unpaid) + payment }
   }
 
-  var others = List<Int>()
+  others.clear()
   row = @clashes[first]
   unpaid[first] = max(unpaid[first] - payment, 0)
   for node in candidates {

@@ -27,6 +27,9 @@ type Memo = Map<List<Int>, Finding>
 // A memo is emptied at this size, so that a long search doesn't fill the memory.
 const memo_capacity = 250_000
 
+// If a pool of up to this size splits, it's quicker to remember only its pieces.
+const small_pool = 64
+
 pub fn Puzzle.new(take weights: List<Int>, take clashes: List<List<Bool>>) -> Puzzle {
   claim result.weights == weights and result.clashes == clashes and result.lists_rivals()
 
@@ -65,10 +68,6 @@ fn Puzzle.search(self, pool: [Int], floor: Int, edit memo: Memo) -> Selection? {
 
   if @falls_short(pool, floor) { return none }
 
-  // When many sets tie, the first that comes to hand is often one of them.
-  guess = @first_fit(pool, pool)
-  if guess.total >= floor and @falls_short(pool, guess.total + 1) { return guess }
-
   (smaller, larger) = @split(pool)
   finding = if smaller.is_empty() {
     // allow(deep-input): the pool keeps shrinking, and starts no larger than the caller's limit.
@@ -78,6 +77,7 @@ fn Puzzle.search(self, pool: [Int], floor: Int, edit memo: Memo) -> Selection? {
   }
 
   proof order_is_ignored(self, smaller + larger, pool)
+  if smaller.size > 0 and pool.size <= small_pool { return finding.best }
   if memo.size >= memo_capacity { memo.clear() }
   memo[pool] = finding
   reaching(try finding.best, floor)
@@ -112,6 +112,12 @@ fn Puzzle.search_piece(self, pool: [Int], floor: Int, edit memo: Memo) -> Findin
   claim @settles(pool, result.floor, result.best)
     and result.floor <= max(floor, 0)
     and @is_true(memo)
+
+  // When many sets tie, the first that comes to hand is often one of them.
+  guess = @first_fit(pool, pool)
+  if guess.total >= floor and @falls_short(pool, guess.total + 1) {
+    return Finding { floor: 0, best: guess }
+  }
 
   pivot = @most_clashing(pool)
   is_chain = pool.count(node => @clashes[pivot][node]) <= 2

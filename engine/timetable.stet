@@ -25,21 +25,21 @@ data Booking { node: Int?, exam: Int, room: Int, weight: Int }
 // moves that ends with this one.
 data Move { booking: Booking, vacated: Int?, loss: Int }
 
-// Returns none if the nodes aren't a timetable. There have to be two or more, below `node_count`,
-// with a chain of clashes between any two.
-pub fn Timetable.of(nodes: [Int], node_count: Size, rivals_of: fn(Int) -> List<Int>) -> Timetable? {
+// Returns none if the pool isn't a timetable. It has to have two nodes or more, with a chain of
+// clashes between any two. Each node's rivals are in ascending order, and needn't be in the pool.
+pub fn Timetable.of(pool: [Int], is_in_pool: [Bool], rivals: [List<Int>]) -> Timetable? {
   // Two bookings that clash share an exam, say, and so does any that clashes with both.
-  rivals = rivals_of(nodes[0])
-  next_rivals = rivals_of(rivals[0])
-  first_exam = [nodes[0], rivals[0]] + rivals.filter(node => is_among(node, next_rivals))
+  near = rivals[pool[0]].filter(node => is_in_pool[node])
+  first_exam = [pool[0], near[0]] + near.filter(node => is_among(node, rivals[near[0]]))
 
-  unknown = List<Int?>.filled(node_count, none)
+  unknown = List<Int?>.filled(rivals.size, none)
   var timetable = Timetable { exam_of: unknown, room_of: unknown }
   _ = timetable.add(:exam, first_exam)
-  for at in 0..2 * nodes.size {
+  for at in 0..2 * pool.size {
     if at == timetable.groups.size { break }
-    for node in copy timetable.groups[at].nodes {
-      if not timetable.cross(at, node, rivals_of(node)) { return none }
+    for place in 0..timetable.groups[at].nodes.size {
+      node = timetable.groups[at].nodes[place]
+      if not timetable.cross(at, node, rivals[node], is_in_pool) { return none }
     }
   }
 
@@ -67,14 +67,22 @@ fn Timetable.add(edit self, side: Side, take nodes: List<Int>) -> Bool {
 
 // A booking clashes with the rest of its group, and its other rivals make up its group on the other
 // side. This adds that group if it's new, and returns false if the rivals don't fit.
-fn Timetable.cross(edit self, at: Int, node: Int, rivals: [Int]) -> Bool {
+fn Timetable.cross(edit self, at: Int, node: Int, rivals: [Int], is_in_pool: [Bool]) -> Bool {
   side = @groups[at].side
-  across = rivals.filter(rival => @group_of(side)[rival] != at)
-  if rivals.size - across.size != @groups[at].nodes.size - 1 { return false }
+  own = @group_of(side)
+  if rivals.count(rival => own[rival] == at) != @groups[at].nodes.size - 1 { return false }
 
   other_side: Side = if side is :exam { :room } else { :exam }
-  known = @group_of(other_side)[node] else return @add(other_side, [node] + across)
-  across.all(rival => @group_of(other_side)[rival] == known)
+  other = @group_of(other_side)
+  if other[node] is some(known) {
+    return rivals.all(
+      rival => (not is_in_pool[rival]) | (own[rival] == at) | (other[rival] == known)
+    )
+  }
+
+  var across = rivals.filter(rival => is_in_pool[rival] & (own[rival] != at))
+  across.push(node)
+  @add(other_side, across)
 }
 
 // This is the Hungarian method. Each room has a price, and each exam holds the booking that's worth

@@ -2,7 +2,8 @@ import random
 
 fn timetable_of(node_count: Size, clash: fn(Int, Int) -> Bool) -> Timetable? {
   nodes = List.filled_by(node_count, node => node)
-  Timetable.of(nodes, node_count, a => nodes.filter(b => a != b and clash(a, b)))
+  rivals = nodes.map(a => nodes.filter(b => a != b and clash(a, b)))
+  Timetable.of(nodes, nodes.map(_ => true), rivals)
 }
 
 fn share(a: (Int, Int), b: (Int, Int)) -> Bool { a.0 == b.0 or a.1 == b.1 }

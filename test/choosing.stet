@@ -76,6 +76,16 @@ fn ring(steps: [Int]) -> Graph {
   Graph.from_rule(64, (a, b) => steps.has(b - a) or steps.has(64 - (b - a)))
 }
 
+// 64 ways to pair off 25 people in a circle, who are 1, 10 or 12 places apart. With weights that
+// rise a little, it's about as slow as any level of that width that's been found.
+fn run_pairings() {
+  pairs = List.filled_by(64, node => [node % 25, (node + [1, 10, 12][node / 25]) % 25])
+  graph = Graph.from_rule(64, (a, b) => pairs[a].any(person => pairs[b].has(person)))
+  (tree, weights) = (modular.decompose(graph), List.filled_by(64, node => 1000 + node))
+  best = timed("pairings", 10s, () => tree.choose(weights, :unlinked))
+  if best.nodes.size != 12 { panic("only one person is left over") }
+}
+
 fn main() {
   scale = if Env.args() is [arg] { arg.to_int() else panic("the scale is a number") } else { 1 }
   var rng = random.new(1)
@@ -83,6 +93,7 @@ fn main() {
   run_short_paths(400_000 * scale)
   for shape in Shape.all { run_large(shape, 300_000 * scale, edit rng) }
 
+  run_pairings()
   rings: List<List<Int>> = [[1], [1, 32], [1, 8], [1, 8, 19], [1, 4, 10, 19, 32]]
   for steps in rings { run_wide("ring {steps}", ring(steps), 1s, edit rng) }
   pentagons = Graph.from_rule(64, (a, b) => b == a + 1 or (a % 5 == 0 and b == a + 4))
