@@ -1,9 +1,7 @@
 # Notes
 
 ## Open questions
-- **Should a drop regroup the nodes that remain?** The ticket only says that an empty level goes, and that a level with one child gives its place to that child. Doing no more would sometimes break rules 4 to 6, so those rules win, and the new tree is the whole hierarchy of the remaining graph. That differs in two cases:
-  - A linked child that would move up into a linked level is merged with it, and likewise an unlinked one. With the edges 0-1 and 0-2 and a lone node 3, dropping 0 gives one unlinked level of three nodes.
-  - An irreducible level that loses a child may get another mark, or come apart into several levels. Dropping 3 from the path 0-1-2-3 gives a linked level, whose children are node 1 and an unlinked level of 0 and 2.
+None.
 
 ## Rules that must always hold
 1. Expanding the tree gives back exactly my edges: none is lost, and none is made up.
@@ -19,6 +17,8 @@
 11. What a refusal says of my input is true.
 12. After a drop, the new tree has exactly the nodes that I didn't drop, each once, and the list tells me truly which is which.
 13. Two remaining nodes are linked in the new tree exactly when they were linked before.
+14. Of equally heavy sets, the one with the smallest node that the other lacks wins.
+15. An easy choice isn't made slow just because many sets tie for the best.
 
 ## Other rules
 - "Any input order" means both the order of the edges and the numbering of the nodes.
@@ -29,6 +29,7 @@
 - Groups of twins are in order of their smallest nodes, and a node with no twin isn't listed.
 - The same graph always gives the same paths, but renumbering its nodes may give others.
 - `neighbors`, `are_linked` and `members` panic on a node or a level that isn't there, as an index does.
-- A negative node count panics too. There's no upper limit but memory, which each node takes even if it has no edges.
+- A node count that's negative, or too large for memory, is the caller's mistake and ends the program. Each node takes memory even if it has no edges.
 - `choose` measures every level before it searches any, so a refusal never waits on a search.
+- One level of width 64 takes under a second. A timetable of up to 120 bookings, or a chain of 4,000 nodes, takes seconds at most.
 - A drop numbers the levels again too, and gives no list of their old numbers.

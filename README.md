@@ -94,13 +94,25 @@ An irreducible level has to be searched, which can take exponential time, so non
 
 A level's *width* is the number of its children that hold an open node. A node is *open* if it weighs more than zero, is neither required nor barred, and goes together with every required node. So requiring or barring nodes can bring a level under the limit.
 
-| In test/choosing.stet | A choice took |
-|-|-|
-| 400,000 nodes, in 100,000 irreducible levels of width 4 | about 0.1 s |
-| One level of width 64, from sparse to dense | up to 0.05 s |
-| A random graph of 120 nodes, with a third of its pairs linked | up to 0.1 s |
+**Above the usual limit, a sparse level can take minutes or far longer, and a search can't be stopped once it has begun.** It never gives up partway, so the limit is your only guard. Raise it only for a shape that you know is quick.
 
-Raise the limit with care. Time climbs steeply beyond those widths, and a level's search takes memory that grows with the square of its width.
+| The graph | A choice took |
+|-|-|
+| 400,000 nodes, in 100,000 irreducible levels of width 4 | about 0.15 s |
+| One random level of width 64, from sparse to dense | up to 0.05 s |
+| The slowest that's known at width 64: ways to pair off 25 people, with nearly equal weights | about 0.7 s |
+| A tied timetable of 10 exams and 12 rooms, which is 120 bookings of weight 1 | under 0.01 s |
+| A chain of 4,000 nodes of weight 1, numbered in order | about 0.2 s |
+| That chain with the slowest numbering and weights that are known | about 2.5 s, and 600 MB |
+| A random graph of 120 nodes, with a third of its pairs linked | about 0.1 s |
+| A sparse level of width 120, in which each node has about six random neighbors | 8 to 20 s |
+| An irregular timetable of 120 bookings of weight 1, with ten other clashes added at random | from under 0.01 s to a minute |
+
+Two shapes are quick however they're numbered or weighed, and whatever you require or bar. That holds for a compatibility table as for a conflict graph.
+- **A timetable,** in which each node books an exam into a room, and two bookings clash exactly if they share either. It can be as irregular as you like, and no hard one of up to 120 bookings is known. But with any other clash it's no longer a timetable, and can be as slow as any sparse level.
+- **A chain or a ring,** in which each node clashes only with those next to it. Its time grows with the square of its length.
+
+The search doesn't go through the sets that tie. It finds one heaviest set, and then searches at most once more for each node. Equal or nearly equal weights can still be slower than scattered ones, since they make it harder to rule out a heavier set. A level's search takes memory that grows with the square of its width.
 
 ### Refusals
 You get the best set or a `Refusal`, which you can match or print. It's the first of these that applies.
@@ -204,7 +216,8 @@ A tree from `drop` has passed the same checks. So it has one node for each old n
   - planted hierarchies of up to 350 nodes, whose irreducible levels have up to 200 children
 - **The time and memory bounds.** test/growth.stet counts both for twelve awkward shapes, each numbered in three ways. It fails if the work for each (n + m) log n rises on a graph 64 times as large, if the memory for each n + m rises by over a quarter, or if either passes a fixed limit. test/large.stet runs those shapes with 100,000 nodes, or about 200,000 edges or more if they're dense, under a loose limit on the clock.
 - That `from_rule`, `edge_count`, `members` and `expand` never panic on valid input, and that `from_rule` asks about each pair just once.
-- **That `choose` returns, and how soon.** The search of a level is proved to end, but no proof rules out a panic. The tests compare its answers with a model that tries every set, on every graph of up to five nodes, on planted hierarchies, and on random graphs of 65 to 79 nodes. test/choosing.stet runs large trees and wide levels under a loose limit on the clock.
+- **That `choose` returns, and how soon.** The search of a level is proved to end, but no proof rules out a panic. The tests compare its answers with a model that tries every set, on every graph of up to five nodes, on planted hierarchies, on timetables of up to 30 bookings, and on random graphs of 65 to 79 nodes. test/choosing.stet runs large trees and wide levels under a loose limit on the clock. test/effort.stet counts the work for chains, rings, timetables of up to 120 bookings and other shapes with many ties, and fails if it passes a fixed limit.
+- That a timetable is recognized, and solved without branching. The search checks that answer before it uses it, so a slip there couldn't give you a wrong set.
 - **That `drop` returns, and how soon.** The tests compare its tree with a plain decomposition, for every drop from every graph of up to five nodes, and for one drop after another from planted hierarchies. test/dropping.stet runs large trees under a loose limit on the clock.
 - That the limit is 64 if you leave it out.
 - The words that a `Refusal`, a `Problem` or a level's `kind` prints.
