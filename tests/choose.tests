@@ -1,26 +1,18 @@
 // Choices whose answers are written out. questions.tests compares many more with a model.
 
-import modular { Choice, Graph, Refusal, Together, Tree }
-
-fn tree_of(node_count: Size, edges: [(Int, Int)]) -> Tree {
-  modular.decompose(Graph.from_edges(node_count, edges))
-}
-
-// A path from 0 to 3, and a node 4 that stands where 1 does.
-fn sample() -> Tree { tree_of(5, [(0, 1), (1, 2), (2, 3), (0, 4), (2, 4)]) }
+import modular { Graph, Refusal, Together }
+import ./trees { choice, path_with_twin, tree_of }
 
 const weights: List<Int> = [5, 3, 4, 4, 3]
 
-fn choice(nodes: [Int], total: Int) -> Choice { Choice { nodes, total } }
-
 test "one tree gives the best unlinked set and the best linked one" {
-  tree = sample()
+  tree = path_with_twin()
   expect tree.choose(weights, :unlinked) == choice([1, 3, 4], 10)
   expect tree.choose(weights, :linked) == choice([0, 1], 8)
 }
 
 test "the set has the required nodes, and no barred one" {
-  tree = sample()
+  tree = path_with_twin()
   expect tree.choose(weights, :unlinked, required: [0]) == choice([0, 2], 9)
   expect tree.choose(weights, :unlinked, required: [0, 0], barred: [2]) == choice([0, 3], 9)
   expect tree.choose(weights, :unlinked, barred: [4]) == choice([0, 2], 9)
@@ -35,7 +27,7 @@ test "a tie goes by the nodes that are chosen, and not by the order of the child
 }
 
 test "a node that weighs zero or less is chosen only if it's required" {
-  (tree, light) = (sample(), [-7, 0, 2, -1, 0])
+  (tree, light) = (path_with_twin(), [-7, 0, 2, -1, 0])
   expect tree.choose(light, :unlinked) == choice([2], 2)
   expect tree.choose(light, :unlinked, required: [0]) == choice([0, 2], -5)
   expect tree.choose(light, :unlinked, barred: [2]) == choice([], 0)
@@ -49,7 +41,7 @@ test "a tree with no levels can be chosen from" {
 }
 
 test "each node needs one weight, in range" {
-  tree = sample()
+  tree = path_with_twin()
   expect tree.choose([5, 3, 4, 4], :unlinked) fails :wrong_weight_count(5, 4)
   expect tree.choose([5, 3, 4, 4, 3, Int.max_value()], :unlinked) fails :wrong_weight_count(5, 6)
   expect tree.choose(
@@ -61,7 +53,7 @@ test "each node needs one weight, in range" {
 }
 
 test "required and barred nodes have to be in the graph, and no node can be both" {
-  tree = sample()
+  tree = path_with_twin()
   expect tree.choose(weights, :unlinked, required: [7], barred: [5]) fails :no_such_node(5)
   expect tree.choose(weights, :unlinked, required: [0, 5, -1], barred: [0]) fails :no_such_node(-1)
   expect tree.choose(weights, :unlinked, required: [3, 2, 1], barred: [
@@ -71,13 +63,13 @@ test "required and barred nodes have to be in the graph, and no node can be both
 }
 
 test "the first pair of required nodes that don't go together is named" {
-  tree = sample()
+  tree = path_with_twin()
   expect tree.choose(weights, :unlinked, required: [4, 3, 2]) fails :not_together(2, 3)
   expect tree.choose(weights, :linked, required: [4, 3, 2]) fails :not_together(3, 4)
 }
 
 test "a level's width counts only the children that hold an open node" {
-  tree = sample()
+  tree = path_with_twin()
   expect tree.choose(weights, :unlinked, limit: 3) fails :too_wide(0, 4)
   expect tree.choose(weights, :unlinked, barred: [1], limit: 3) fails :too_wide(0, 4)
   expect tree.choose(weights, :unlinked, barred: [1, 4], limit: 3) == choice([0, 2], 9)
@@ -95,8 +87,9 @@ test "the limit is 64 unless another is given" {
 
 test "a negative limit counts as 0, and only irreducible levels have one" {
   limit = each(0, -1, Int.min_value())
-  expect sample().choose(weights, :unlinked, required: [0, 2], limit: limit) == choice([0, 2], 9)
-  expect sample().choose([0, 0, 1, 0, 0], :unlinked, limit: limit) fails :too_wide(0, 1)
+  expect path_with_twin().choose(weights, :unlinked, required: [0, 2], limit: limit)
+    == choice([0, 2], 9)
+  expect path_with_twin().choose([0, 0, 1, 0, 0], :unlinked, limit: limit) fails :too_wide(0, 1)
   expect tree_of(3, [(0, 1)]).choose([1, 2, 3], :unlinked, limit: limit) == choice([1, 2], 5)
 }
 

@@ -1,16 +1,10 @@
-import modular { Choice, Graph, Remainder, Tree }
+import modular { Graph, Remainder, Tree }
 import random
 import ./matrix { Matrix }
 import ./model
 import ./planted
 import ./sketch
-
-fn tree_of(node_count: Size, edges: [(Int, Int)]) -> Tree {
-  modular.decompose(Graph.from_edges(node_count, edges))
-}
-
-// A path from 0 to 3, and a node 4 that stands where 1 does.
-fn path_with_twin() -> Tree { tree_of(5, [(0, 1), (1, 2), (2, 3), (0, 4), (2, 4)]) }
+import ./trees { choice, path_with_twin, tree_of }
 
 // A triangle of 0, 4 and 5, a pair of 1 and 2, and a lone node 3.
 fn three_pieces() -> Tree { tree_of(6, [(0, 4), (0, 5), (4, 5), (1, 2)]) }
@@ -27,9 +21,9 @@ test "a level that's left with one child gives it its place" {
 test "a set can be chosen from the new tree, and still from the first" {
   first = path_with_twin()
   tree = first.drop([4]).tree
-  expect tree.choose([5, 3, 4, 4], :unlinked) == Choice { nodes: [0, 2], total: 9 }
+  expect tree.choose([5, 3, 4, 4], :unlinked) == choice([0, 2], 9)
   expect tree.choose([5, 3, 4, 4, 3], :unlinked) fails :wrong_weight_count(4, 5)
-  expect first.choose([5, 3, 4, 4, 3], :unlinked) == Choice { nodes: [1, 3, 4], total: 10 }
+  expect first.choose([5, 3, 4, 4, 3], :unlinked) == choice([1, 3, 4], 10)
 }
 
 test "the remaining nodes are numbered in their old order, whatever the list's order and repeats" {
@@ -39,7 +33,7 @@ test "the remaining nodes are numbered in their old order, whatever the list's o
   expect tree.levels.map(level => level.kind) == [:unlinked, :linked, :linked]
   expect tree.members(:level(1)) == [0, 1] and tree.members(:level(2)) == [2, 3]
   expect tree.expand().edges() == [(0, 1), (2, 3)]
-  expect tree.choose([1, 2, 4, 3], :linked) == Choice { nodes: [2, 3], total: 7 }
+  expect tree.choose([1, 2, 4, 3], :linked) == choice([2, 3], 7)
 }
 
 test "more nodes can be dropped, by their new numbers" {

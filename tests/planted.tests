@@ -6,6 +6,7 @@ import random
 import ./irreducible { Pattern }
 import ./model { Model }
 import ./sketch { Mark, Sketch, Sketches }
+import ./trees { tree_of }
 
 pub data Planted { edges: List<(Int, Int)> = [], levels: Sketches = Map() }
 
@@ -93,7 +94,7 @@ test "the modules among a wide level's children are found" (pattern: Pattern, se
 }
 
 fn expect_found(planted: Planted, node_count: Size, edit rng: random.Rng) {
-  tree = modular.decompose(Graph.from_edges(node_count, planted.edges))
+  tree = tree_of(node_count, planted.edges)
   expect sketch.of_tree(tree, List.filled_by(node_count, node => node)) == planted.levels
 
   numbers = shuffled_nodes(node_count, edit rng)
@@ -107,8 +108,7 @@ test "edges that are reordered, turned round or repeated give an equal tree" (se
   edges = plant(30, edit rng).edges
   var others = edges.map(((a, b)) => (b, a)) + edges[..edges.size / 2]
   rng.shuffle(edit others)
-  expect modular.decompose(Graph.from_edges(30, others))
-    == modular.decompose(Graph.from_edges(30, edges))
+  expect tree_of(30, others) == tree_of(30, edges)
 }
 
 test "twins are the single nodes that share a linked or unlinked level" (seed: u32) {

@@ -1,7 +1,8 @@
 // Timetables, in which two bookings clash if they share an exam or a room. Many sets tie for the
 // best, and a search that tried them all wouldn't finish within a test's time limit.
 
-import modular { Choice, Graph, Tree }
+import modular { Graph, Tree }
+import ./trees { choice, tree_of }
 
 data Booking { exam: Int, room: Int }
 
@@ -31,8 +32,6 @@ fn compatibility(bookings: [Booking]) -> Tree {
 fn ones(bookings: [Booking]) -> List<Int> { List.filled(bookings.size, 1) }
 
 fn students(bookings: [Booking]) -> List<Int> { bookings.map(booking => 20 + booking.exam) }
-
-fn choice(nodes: [Int], total: Int) -> Choice { Choice { nodes, total } }
 
 test "each of ten exams gets the first free room of twelve" {
   bookings = all_bookings(10, 12)
@@ -73,6 +72,6 @@ test "60 bookings are within the usual limit, and so are 200 separate copies of 
     for node in [0, 5, 10, 15, 21, 27, 32, 38, 44, 45, 51, 58] { nodes.push(start + node) }
   }
 
-  tree = modular.decompose(Graph.from_edges(60 * copies, edges))
+  tree = tree_of(60 * copies, edges)
   expect tree.choose(List.filled(60 * copies, 1), :unlinked) == choice(nodes, 12 * copies)
 }

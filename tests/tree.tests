@@ -1,11 +1,12 @@
-import modular { Graph, Kind, Level, Part, Tree }
+import modular { Kind, Level }
 import ./model { Model }
+import ./trees { tree_of }
 
 test "a graph with fewer than two nodes has no levels" {
-  empty = modular.decompose(Graph.from_edges(0, []))
+  empty = tree_of(0, [])
   expect empty.root is none and empty.levels.is_empty()
 
-  single = modular.decompose(Graph.from_edges(1, []))
+  single = tree_of(1, [])
   expect single.root == :node(0) and single.levels.is_empty()
   expect single.members(:node(0)) == [0]
 }
@@ -13,7 +14,7 @@ test "a graph with fewer than two nodes has no levels" {
 test "levels are numbered from the root, and siblings are in order of their smallest nodes" {
   // A path from 3 to {0, 5} to {2, 4} to 1, where only 2 and 4 are linked to each other.
   edges = [(3, 0), (3, 5), (0, 2), (0, 4), (5, 2), (5, 4), (2, 4), (2, 1), (4, 1)]
-  tree = modular.decompose(Graph.from_edges(6, edges))
+  tree = tree_of(6, edges)
   expect tree.root == :level(0)
   [top, first, second] = tree.levels else panic("three levels")
   expect top.kind == :irreducible([1, 2, 0, 3])
@@ -30,7 +31,7 @@ test "every graph of up to six nodes has the model's hierarchy" {
 }
 
 fn expect_hierarchy(plain: Model) {
-  tree = modular.decompose(Graph.from_edges(plain.node_count, plain.edges))
+  tree = tree_of(plain.node_count, plain.edges)
   strong = plain.strong_modules()
   sets = List.filled_by(tree.levels.size, index => model.set_of(tree.members(:level(index))))
   expect sets.sorted() == strong.filter(set => plain.members(set).size >= 2)
@@ -75,7 +76,7 @@ fn expect_true_level(plain: Model, level: Level, children: [List<Int>]) {
 
 test "every graph of up to five nodes is rebuilt from its tree" {
   model.each_graph(5, plain => {
-    rebuilt = modular.decompose(Graph.from_edges(plain.node_count, plain.edges)).expand()
+    rebuilt = tree_of(plain.node_count, plain.edges).expand()
     expect rebuilt.node_count() == plain.node_count and rebuilt.edges() == plain.edges.sorted()
   })
 }
