@@ -1,4 +1,5 @@
 import random
+import ../test/booking { all_bookings, random_bookings }
 
 fn timetable_of(node_count: Size, clash: fn(Int, Int) -> Bool) -> Timetable? {
   nodes = List.filled_by(node_count, node => node)
@@ -6,15 +7,13 @@ fn timetable_of(node_count: Size, clash: fn(Int, Int) -> Bool) -> Timetable? {
   Timetable.of(nodes, nodes.map(_ => true), rivals)
 }
 
-fn share(a: (Int, Int), b: (Int, Int)) -> Bool { a.0 == b.0 or a.1 == b.1 }
-
-// Each is an exam and a room, and shares one of them with a booking that was drawn before it.
-fn random_bookings(edit rng: random.Rng) -> List<(Int, Int)> {
+// A chain of clashes joins any two of them, as `Timetable.of` needs.
+fn connected_bookings(edit rng: random.Rng) -> List<booking.Booking> {
   (exams, rooms) = (2 + rng.below(20), 2 + rng.below(20))
-  var bookings: List<(Int, Int)> = [(0, 0), (0, 1)]
-  for _ in 0..rng.below(200) {
-    booking = (rng.below(exams), rng.below(rooms))
-    if bookings.any(other => share(booking, other)) { bookings.push_unique(booking) }
+  count = rng.below(min(exams * rooms + 1, 200))
+  var bookings = all_bookings(1, 2)
+  for next in random_bookings(exams, rooms, count, edit rng) {
+    if bookings.any(other => next.clashes_with(other)) { bookings.push_unique(next) }
   }
 
   rng.shuffle(edit bookings)
@@ -23,17 +22,17 @@ fn random_bookings(edit rng: random.Rng) -> List<(Int, Int)> {
 
 test "a plan has no clash, and its prices show that no set is heavier" (seed: u32) {
   var rng = random.new(seed)
-  (bookings, heaviest) = (random_bookings(edit rng), [1, 3, 1_000_000_000][rng.below(3)])
+  (bookings, heaviest) = (connected_bookings(edit rng), [1, 3, 1_000_000_000][rng.below(3)])
   weights = bookings.map(_ => 1 + rng.below(heaviest))
-  timetable = timetable_of(bookings.size, (a, b) => share(bookings[a], bookings[b]))
+  timetable = timetable_of(bookings.size, (a, b) => bookings[a].clashes_with(bookings[b]))
   plan = (timetable else panic("it's a timetable")).plan(weights)
 
   for node in plan.nodes {
-    expect plan.nodes.count(other => share(bookings[node], bookings[other])) == 1
+    expect plan.nodes.count(other => bookings[node].clashes_with(bookings[other])) == 1
   }
 
   for price in plan.prices {
-    expect price.nodes.all(a => price.nodes.all(b => share(bookings[a], bookings[b])))
+    expect price.nodes.all(a => price.nodes.all(b => bookings[a].clashes_with(bookings[b])))
   }
 
   expect plan.prices.sum(price => price.amount) == plan.nodes.sum(node => weights[node])
@@ -50,12 +49,12 @@ test "a ring is a timetable only if its length is even" {
 
 test "whatever is taken for a timetable clashes as its exams and rooms say" (seed: u32) {
   var rng = random.new(seed)
-  bookings = random_bookings(edit rng)
+  bookings = connected_bookings(edit rng)
   extra =
     List.filled_by(1 + rng.below(2), _ => (rng.below(bookings.size), rng.below(bookings.size)))
   clashes = List.filled_by(bookings.size, a => {
     List.filled_by(bookings.size, b => {
-      share(bookings[a], bookings[b]) or extra.has((a, b)) or extra.has((b, a))
+      bookings[a].clashes_with(bookings[b]) or extra.has((a, b)) or extra.has((b, a))
     })
   })
 

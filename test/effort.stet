@@ -5,6 +5,7 @@ import exec
 import json
 import modular { Graph }
 import random
+import ./booking { random_bookings }
 
 // How the nodes are numbered. Apart from the last, each takes every so many in turn, so that
 // `evens_first` is 0, 2, 4 and so on, and then 1, 3, 5.
@@ -61,16 +62,14 @@ pub fn timetable(seed: u32, order: Order, weighing: Weighing) {
   var rng = random.new(seed)
   most = [12, 20, 40][rng.below(3)]
   (exams, rooms) = (most - rng.below(most / 2), most - rng.below(most / 2))
-  var slots = List.filled_by(exams * rooms, slot => (slot / rooms, slot % rooms))
-  rng.shuffle(edit slots)
-  bookings = slots.first_items(120).sorted()
+  bookings = random_bookings(exams, rooms, 120, edit rng).sorted_by(each => (each.exam, each.room))
   (scale, basis) = (weighing.weights(120), rng.below(4))
   weights = List.filled_by(bookings.size, at => {
-    (exam, room) = bookings[at]
+    (exam, room) = (bookings[at].exam, bookings[at].room)
     [scale[exam], scale[room], (scale[exam] + scale[room]) / 2, scale[at]][basis]
   })
 
-  choose(weights, order, (a, b) => bookings[a].0 == bookings[b].0 or bookings[a].1 == bookings[b].1)
+  choose(weights, order, (a, b) => bookings[a].clashes_with(bookings[b]))
 }
 
 // These aren't timetables, but each has a great many best sets, and one that's easy to find.

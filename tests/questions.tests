@@ -3,6 +3,7 @@
 
 import modular { Choice, Graph, Refusal, Together, Tree }
 import random
+import ../test/booking { random_bookings }
 import ./model
 import ./planted
 
@@ -159,13 +160,10 @@ test "a level that's wider than the usual limit gets the model's answer" (seed: 
 
 test "a timetable in any order gets the model's answers" (seed: u32) {
   set_time_limit(120s)
-  var rng = random.new(seed), slots = List.filled_by(36, slot => slot)
-  rng.shuffle(edit slots)
+  var rng = random.new(seed)
   rooms = [4, 6, 9][rng.below(3)]
-  graph = Graph.from_rule(26 + rng.below(5), (a, b) => {
-    slots[a] / rooms == slots[b] / rooms or slots[a] % rooms == slots[b] % rooms
-  })
-
+  bookings = random_bookings(36 / rooms, rooms, 26 + rng.below(5), edit rng)
+  graph = Graph.from_rule(bookings.size, (a, b) => bookings[a].clashes_with(bookings[b]))
   weights = List.filled_by(graph.node_count(), _ => 1 + rng.below(3))
   (tree, question) = (modular.decompose(graph), Question { graph, weights, together: :unlinked })
   expect question.ask(tree) == :chosen(question.plain_choice())

@@ -2,22 +2,13 @@
 // best, and a search that tried them all wouldn't finish within a test's time limit.
 
 import modular { Graph, Tree }
+import ../test/booking { Booking, all_bookings }
 import ./trees { choice, tree_of }
 
-data Booking { exam: Int, room: Int }
-
-fn Booking.clashes_with(self, other: Booking) -> Bool { @exam == other.exam or @room == other.room }
-
 // Exam e can use the rooms `step * e + offset`, wrapping around.
-fn bookings_of(exam_count: Size, room_count: Size, step: Int, offsets: [Int]) -> List<Booking> {
-  List.filled_by(exam_count, exam => exam).flat_map(exam => {
-    rooms = offsets.map(offset => (step * exam + offset) % room_count)
-    rooms.sorted().map(room => Booking { exam, room })
-  })
-}
-
-fn all_bookings(exam_count: Size, room_count: Size) -> List<Booking> {
-  bookings_of(exam_count, room_count, 0, List.filled_by(room_count, room => room))
+fn staggered(exams: Size, rooms: Size, step: Int, offsets: [Int]) -> List<Booking> {
+  all_bookings(exams, rooms)
+    .filter(each => offsets.has((each.room - step * each.exam).floor_mod(rooms)))
 }
 
 fn conflicts(bookings: [Booking]) -> Tree {
@@ -58,13 +49,13 @@ test "ten rooms go to the first ten of twelve exams, or to the largest" {
 }
 
 test "each of 14 exams can use seven of 15 rooms" {
-  bookings = bookings_of(14, 15, 1, [0, 1, 3, 7, 8, 10, 12])
+  bookings = staggered(14, 15, 1, [0, 1, 3, 7, 8, 10, 12])
   expect conflicts(bookings).choose(ones(bookings), :unlinked, limit: 120)
     == choice([0, 7, 14, 22, 29, 37, 44, 52, 60, 67, 74, 81, 89, 96], 14)
 }
 
 test "60 bookings are within the usual limit, and so are 200 separate copies of them" {
-  (bookings, copies) = (bookings_of(12, 16, 3, [0, 1, 4, 9, 11]), each(1, 200))
+  (bookings, copies) = (staggered(12, 16, 3, [0, 1, 4, 9, 11]), each(1, 200))
   one = conflicts(bookings).expand().edges()
   var edges = List<(Int, Int)>(), nodes = List<Int>()
   for start in 0..60 * copies by 60 {
