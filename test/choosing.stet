@@ -3,21 +3,11 @@
 
 import modular { Choice, Graph, Together, Tree }
 import random
+import ./measure { timed }
 import ./shapes { Numbering, Shape }
 
-// Each limit is over ten times what's usual, so that a busy machine passes.
-fn timed<E>(name: Str, limit: Duration, choose: fn() -> Choice fails E) -> Choice fails E {
-  start = Clock.monotonic()
-  choice = choose()
-  time = Clock.monotonic() - start
-  Console.print("{name}: {choice.nodes.size} nodes in {time.ms()} ms")
-  if time > limit { panic("the last choice took too long") }
-  choice
-}
-
 fn tree_of(shape: Shape, numbering: Numbering, size: Size) -> Tree {
-  sample = shapes.sample(shape, numbering, size)
-  modular.decompose(Graph.from_edges(sample.node_count, sample.edges))
+  modular.decompose(shapes.sample(shape, numbering, size).graph())
 }
 
 fn run_short_paths(size: Size) {
@@ -87,7 +77,7 @@ fn run_pairings() {
 }
 
 fn main() {
-  scale = if Env.args() is [arg] { arg.to_int() else panic("the scale is a number") } else { 1 }
+  scale = measure.scale()
   var rng = random.new(1)
   run_chain()
   run_short_paths(400_000 * scale)

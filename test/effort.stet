@@ -1,11 +1,9 @@
-// Holds `choose` to little work on questions that are easy. Like growth.stet, it uses the counts of
-// `stet eval --cost`, which are the same on a slow or busy machine.
+// Holds `choose` to little work on questions that are easy, by counts and not the clock.
 
-import exec
-import json
 import modular { Graph }
 import random
 import ./booking { random_bookings }
+import ./measure
 
 // How the nodes are numbered. Apart from the last, each takes every so many in turn, so that
 // `evens_first` is 0, 2, 4 and so on, and then 1, 3, 5.
@@ -91,19 +89,10 @@ pub fn tied(shape: Tied) {
 
 // Runs each case of a line, and panics if one takes more work than the limit.
 fn hold_to(limit: F64, line: Str) {
-  output =
-    exec.output("stet eval test/effort.stet --cost --json --for 5m {exec.any_argument(line)}")
-  report = json.parse(output)
-  run = report.at("lines").item(0)
-  if run.at("outcome").text() != "ran" or not run.at("is_complete").bool() {
-    panic("each case is tried")
-  }
-
-  for case in run.at("cases").items() {
-    choices = case.at("choices").items().map(choice => "{choice.text()}").join(", ")
-    (ending, work) = (case.at("ending").text(), case.at("work").float())
-    Console.print("{choices}: {ending} after {(100.0 * work / limit).to_fixed(0)}% of the limit")
-    if ending != "finished" or work > limit { panic("the last choice took too much work") }
+  for cost in measure.costs("test/effort.stet", line) {
+    percent = 100.0 * cost.work / limit
+    Console.print("{cost.choices.join(", ")}: {percent.to_fixed(0)}% of the limit")
+    if cost.work > limit { panic("the last choice took too much work") }
   }
 }
 

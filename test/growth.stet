@@ -1,9 +1,7 @@
-// Holds the package to the time and memory that README.md promises. It uses the counts of
-// `stet eval --cost`, which are the same on a slow or busy machine, as a clock's readings aren't.
+// Holds the package to the time and memory that README.md promises, by counts and not the clock.
 
-import exec
-import json
 import modular
+import ./measure
 import ./shapes { Numbering, Shape }
 
 // The large size is 64 times the small one, so a dense shape has 8 times the nodes.
@@ -19,25 +17,22 @@ const limits = Rates { work: 150.0, bytes: 330.0 }
 // The lines of `stet eval` call this. It returns whether the tree had the right number of levels.
 pub fn exercise(shape: Shape, numbering: Numbering, size: Size) -> Bool {
   sample = shapes.sample(shape, numbering, size)
-  graph = modular.Graph.from_edges(sample.node_count, sample.edges)
-  modular.decompose(graph).levels.size == sample.level_count
+  modular.decompose(sample.graph()).levels.size == sample.level_count
 }
 
-fn measure(shape: Shape, numbering: Numbering, size: Size) -> Rates {
+fn rates_of(shape: Shape, numbering: Numbering, size: Size) -> Rates {
   line = "exercise(:{shape}, :{numbering}, {size})"
-  report =
-    json.parse(exec.output("stet eval test/growth.stet --cost --json {exec.any_argument(line)}"))
-  run = report.at("lines").item(0).at("cases").item(0)
-  if run.at("ending").text() != "finished" or run.at("results").item(0).text() != "true" {
+  [cost] = measure.costs("test/growth.stet", line) else panic("the line has one case")
+  if cost.results[0] != "true" {
     Log.line("{line} didn't return true")
-    panic("each graph is decomposed in good time")
+    panic("each tree has the right number of levels")
   }
 
   sample = shapes.sample(shape, numbering, size)
   items = F64(sample.node_count + sample.edges.size)
   Rates {
-    work: run.at("work").float() / (items * F64(sample.node_count).log2()),
-    bytes: run.at("peak_bytes").float() / items,
+    work: cost.work / (items * F64(sample.node_count).log2()),
+    bytes: cost.peak_bytes / items,
   }
 }
 
@@ -53,8 +48,8 @@ fn Rates.text(self) -> Text { "{@work.to_fixed(0)} work, {@bytes.to_fixed(0)} by
 fn main() {
   for shape in Shape.all {
     for numbering in Numbering.all {
-      small = measure(shape, numbering, small_size)
-      large = measure(shape, numbering, large_size)
+      small = rates_of(shape, numbering, small_size)
+      large = rates_of(shape, numbering, large_size)
       Console.print("{shape}, {numbering}: {small.text()}, and then {large.text()}")
       if not is_within_bounds(small, large) { panic("the last graph cost too much") }
     }

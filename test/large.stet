@@ -1,13 +1,14 @@
 // Runs large graphs of awkward shapes through the package, and checks each hierarchy and how long
 // it took. An argument makes every graph that many times larger.
 
-import modular { Graph }
+import modular
+import ./measure
 import ./shapes { Shape }
 
 fn run(shape: Shape, size: Size) {
   sample = shapes.sample(shape, :shuffled, size)
   start = Clock.monotonic()
-  graph = Graph.from_edges(sample.node_count, sample.edges)
+  graph = sample.graph()
   built = Clock.monotonic()
   tree = modular.decompose(graph)
   decomposed = Clock.monotonic()
@@ -35,6 +36,6 @@ fn run(shape: Shape, size: Size) {
 }
 
 fn main() {
-  scale = if Env.args() is [arg] { arg.to_int() else panic("the scale is a number") } else { 1 }
+  scale = measure.scale()
   for shape in Shape.all { run(shape, 100_000 * scale) }
 }

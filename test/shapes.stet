@@ -1,5 +1,6 @@
 // Graphs of awkward shapes, on which a careless step takes quadratic time.
 
+import modular { Graph }
 import random
 
 pub type Shape =
@@ -20,6 +21,8 @@ pub type Shape =
 pub type Numbering = forward | backward | shuffled
 
 pub data Sample { node_count: Size, edges: List<(Int, Int)>, level_count: Int }
+
+pub fn Sample.graph(self) -> Graph { Graph.from_edges(@node_count, @edges) }
 
 // Its nodes and edges come to a few times `size`, which has to be a multiple of four.
 pub fn sample(shape: Shape, numbering: Numbering, size: Size) -> Sample {
