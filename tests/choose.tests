@@ -1,7 +1,7 @@
 // Choices whose answers are written out. questions.tests compares many more with a model.
 
 import modular { Graph, Refusal, Together }
-import ./trees { choice, path_with_twin, tree_of }
+import ./trees { choice, path_of, path_with_twin, ring_of, tree_of }
 
 const weights: List<Int> = [5, 3, 4, 4, 3]
 
@@ -24,6 +24,20 @@ test "a tie goes by the nodes that are chosen, and not by the order of the child
   expect square.choose([0, 1, 1, 2], :unlinked) == choice([1, 2], 2)
   expect square.choose([0, 1, 1, 2], :unlinked, required: [0]) == choice([0, 3], 2)
   expect square.choose([0, 1, 1, 2], :linked) == choice([1, 3], 3)
+}
+
+test "the ties in a ring go to the smallest nodes" {
+  (ring, ones) = (ring_of(13), List.filled(13, 1))
+  expect ring.choose(ones, :unlinked) == choice([0, 2, 4, 6, 8, 10], 6)
+  expect ring.choose(ones, :unlinked, required: [12]) == choice([1, 3, 5, 7, 9, 12], 6)
+  expect ring.choose(ones, :linked, required: [12]) == choice([0, 12], 2)
+}
+
+test "a total can be outside the range of a weight" {
+  path = path_of(5)
+  expect path.choose(List.filled(5, 1_000_000_000), :unlinked) == choice([0, 2, 4], 3_000_000_000)
+  expect path.choose(List.filled(5, -1_000_000_000), :unlinked, required: [0, 2, 4])
+    == choice([0, 2, 4], -3_000_000_000)
 }
 
 test "a node that weighs zero or less is chosen only if it's required" {
@@ -76,7 +90,7 @@ test "a level's width counts only the children that hold an open node" {
 }
 
 test "the limit is 64 unless another is given" {
-  (path, ones) = (tree_of(65, List.filled_by(64, node => (node, node + 1))), List.filled(65, 1))
+  (path, ones) = (path_of(65), List.filled(65, 1))
   evens = List.filled_by(33, half => 2 * half)
   expect path.choose(ones, :unlinked) fails :too_wide(0, 65)
   expect path.choose(ones, :unlinked, limit: each(65, Int.max_value())) == choice(evens, 33)

@@ -4,7 +4,7 @@ import ./matrix { Matrix }
 import ./model
 import ./planted
 import ./sketch
-import ./trees { choice, path_with_twin, tree_of }
+import ./trees { choice, path_of, path_with_twin, ring_of, tree_of }
 
 // A triangle of 0, 4 and 5, a pair of 1 and 2, and a lone node 3.
 fn three_pieces() -> Tree { tree_of(6, [(0, 4), (0, 5), (4, 5), (1, 2)]) }
@@ -87,6 +87,33 @@ test "an irreducible level comes apart if what's left of it has modules" {
   [top, ends] = tree.levels else panic("two levels")
   expect top.kind is :linked and top.children == [:level(1), :node(1)]
   expect ends.kind is :unlinked and ends.children == [:node(0), :node(2)]
+}
+
+test "a ring that loses one node is a path, and one that loses two can fall apart" {
+  ring = ring_of(5)
+  [whole] = ring.levels else panic("one level")
+  expect whole.kind is :irreducible(_)
+  [path] = ring.drop([2]).tree.levels else panic("one level")
+  expect path.kind is :irreducible(_) and path.children == [:node(0), :node(1), :node(2), :node(3)]
+
+  left = ring.drop([0, 2])
+  expect left.old_numbers == [1, 3, 4]
+  [top, pair] = left.tree.levels else panic("two levels")
+  expect top.kind is :unlinked and top.children == [:node(0), :level(1)]
+  expect pair.kind is :linked and pair.children == [:node(1), :node(2)]
+}
+
+test "dropping a node divides a level that barring it leaves too wide" {
+  path = path_of(100)
+  expect path.choose(List.filled(100, 1), :unlinked, barred: [50]) fails :too_wide(0, 99)
+
+  tree = path.drop([50]).tree
+  [top, first, second] = tree.levels else panic("three levels")
+  expect top.kind is :unlinked and top.children == [:level(1), :level(2)]
+  expect first.kind is :irreducible(_) and first.children.size == 50
+  expect second.kind is :irreducible(_) and second.children.size == 49
+  evens = List.filled_by(50, half => 2 * half)
+  expect tree.choose(List.filled(99, 1), :unlinked) == choice(evens, 50)
 }
 
 // Compares a tree with a plain decomposition of the rows and columns that were kept.

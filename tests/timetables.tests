@@ -1,7 +1,7 @@
 // Timetables, in which two bookings clash if they share an exam or a room. Many sets tie for the
 // best, and a search that tried them all wouldn't finish within a test's time limit.
 
-import modular { Graph, Tree }
+import modular { Graph, Tree, Twins }
 import ../test/booking { Booking, all_bookings }
 import ./trees { choice, tree_of }
 
@@ -65,4 +65,26 @@ test "60 bookings are within the usual limit, and so are 200 separate copies of 
 
   tree = tree_of(60 * copies, edges)
   expect tree.choose(List.filled(60 * copies, 1), :unlinked) == choice(nodes, 12 * copies)
+}
+
+// Later exams weigh more, and so do the earlier of four rooms.
+fn graded(bookings: [Booking]) -> List<Int> {
+  bookings.map(each => (each.exam + 1) * (4 - each.room))
+}
+
+test "a clash that isn't of an exam or a room is heeded too" {
+  bookings = all_bookings(4, 4)
+  tree = conflicts(bookings)
+  expect tree.choose(graded(bookings), :unlinked) == choice([3, 6, 9, 12], 30)
+  with_clash = tree_of(16, tree.expand().edges() + [(3, 6)])
+  expect with_clash.choose(graded(bookings), :unlinked) == choice([2, 7, 9, 12], 29)
+}
+
+test "a booking that's listed twice has a twin, which is chosen only if it's heavier" {
+  bookings = all_bookings(4, 4)
+  (tree, weights) = (conflicts(bookings + [Booking { exam: 1, room: 2 }]), graded(bookings))
+  expect tree.expand().twins() == [Twins { nodes: [6, 16], are_linked: true }]
+  expect tree.choose(weights + [4], :unlinked) == choice([3, 6, 9, 12], 30)
+  expect tree.choose(weights + [5], :unlinked) == choice([3, 9, 12, 16], 31)
+  expect tree.choose(weights + [5], :unlinked, limit: 15) fails :too_wide(0, 16)
 }
