@@ -11,6 +11,7 @@ part proofs/counting, proofs/whole, proofs/renumbering
 part proofs/clashes, proofs/offers, proofs/best, proofs/choice
 
 import ./engine/nesting { Nesting }
+import ./engine/node_lists { is_among, marks, smallest_unknown }
 import ./engine/outline { Outline }
 import ./engine/partition { Span }
 import ./engine/search { Puzzle }

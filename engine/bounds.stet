@@ -12,7 +12,7 @@ fn Puzzle.solve_timetable(self, pool: [Int]) -> Selection? {
   claim if result is some(best) { @is_heaviest(pool, best) }
 
   if pool.size < least_timetable { return none }
-  found = try Timetable.of(pool, @marks(pool), @rivals)
+  found = try Timetable.of(pool, marks(@weights.size, pool), @rivals)
   plan = found.plan(@weights)
   best = @first_fit(pool, plan.nodes)
   if @falls_short(pool, best.total + 1, plan.prices) { best } else { none }
@@ -23,7 +23,7 @@ fn Puzzle.first_fit(self, pool: [Int], candidates: [Int]) -> Selection {
   proved require @is_valid(), @is_pool(pool)
   claim @allows(pool, result.nodes) and result.total == total_of(result.nodes, @weights)
 
-  var is_free = @marks(pool), nodes = List<Int>()
+  var is_free = marks(@weights.size, pool), nodes = List<Int>()
   for node in candidates {
     invariant @allows(pool, nodes)
     invariant every b, mark in is_free {

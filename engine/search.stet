@@ -11,6 +11,7 @@
 
 part bounds, ties, search_proof, ties_proof
 
+import ./node_lists { marks }
 import ./selection { Selection, is_no_worse, is_set, total_of, weight_of, wins_tie }
 import ./timetable { Price, Timetable }
 
@@ -148,19 +149,11 @@ fn Puzzle.branch(self, pool: [Int], pivot: Int, floor: Int, edit memo: Memo) -> 
 fn Puzzle.most_clashing(self, pool: [Int]) -> Int {
   claim pool.has(result)
 
-  is_in_pool = @marks(pool)
+  is_in_pool = marks(@weights.size, pool)
   pool.max_by(a => {
     (rivals, row) = (@rivals[a], @clashes[a])
     if rivals.size < pool.size { rivals.count(b => is_in_pool[b]) } else { pool.count(b => row[b]) }
   }) else panic("the pool has a node")
-}
-
-fn Puzzle.marks(self, pool: [Int]) -> List<Bool> {
-  claim result.size == @weights.size and every node, mark in result { mark == pool.has(node) }
-
-  var marks = List.filled(@weights.size, false)
-  for node in pool { marks[node] = true }
-  marks
 }
 
 // Where to look for a node's rivals in a pool. Going through the whole pool for each node would
@@ -182,7 +175,7 @@ fn Puzzle.split(self, pool: [Int]) -> (List<Int>, List<Int>) {
   claim every node: Int { pool.has(node) == (result.0.has(node) or result.1.has(node)) }
   claim result.0.size <= result.1.size and result.0.size + result.1.size <= pool.size
 
-  var is_left = @marks(pool[1..]), pending: List<Int> = [pool[0]], found = 1
+  var is_left = marks(@weights.size, pool[1..]), pending: List<Int> = [pool[0]], found = 1
   while pending.pop() is some(reached) {
     invariant not is_left[pool[0]] and every node, mark in is_left { not mark or pool.has(node) }
     invariant every a in pool {

@@ -51,7 +51,7 @@ fn Puzzle.break_ties_apart(
   decreases (max(these.size + those.size, 2), 0)
   claim @is_best(these + those, result) and @is_true(memo)
 
-  is_near = @marks(these)
+  is_near = marks(@weights.size, these)
   near = Selection.of(heaviest.nodes.filter(node => is_near[node]), @weights)
   far = Selection.of(heaviest.nodes.filter(node => not is_near[node]), @weights)
   proof sides_are_heaviest(self, these, those, heaviest, near.nodes, far.nodes)

@@ -4,6 +4,8 @@
 //
 // Nothing here is trusted. A plan comes with evidence, which the search checks.
 
+import ./node_lists { is_among }
+
 // The bookings of one exam or of one room, and what each of them is paid for being in it.
 pub data Price { nodes: List<Int>, amount: Int } where amount >= 0
 
@@ -44,10 +46,6 @@ pub fn Timetable.of(pool: [Int], is_in_pool: [Bool], rivals: [List<Int>]) -> Tim
   }
 
   timetable
-}
-
-fn is_among(node: Int, ascending: [Int]) -> Bool {
-  ascending.get(ascending.partition_point(other => other < node)) == node
 }
 
 fn Timetable.group_of(self, side: Side) -> [Int?] {

@@ -45,9 +45,7 @@ pub fn Tree.drop(self, nodes: [Int]) -> Remainder fails Problem {
     }
   }
 
-  if nodes.filter(each => not 0 <= each < @node_count()).min() is some(node) {
-    fail :no_such_node(node)
-  }
+  if smallest_unknown(@node_count(), nodes) is some(node) { fail :no_such_node(node) }
 
   is_dropped = marks(@node_count(), nodes)
   old_numbers = List.filled_by(@node_count(), node => node).filter(node => not is_dropped[node])

@@ -136,7 +136,7 @@ pub fn Graph.are_linked(self, a: Int, b: Int) -> Bool {
   claim terminates
   claim result == @has_edge(a, b)
 
-  position_in(@rows[a], b) is not none
+  is_among(b, @rows[a])
 }
 
 // Each edge once, with its smaller node first, in ascending order.
@@ -168,17 +168,6 @@ pub fn Graph.edges(self) -> List<(Int, Int)> {
   }
 
   edges
-}
-
-fn position_in(nodes: [Int], node: Int) -> Int? {
-  proved require is_ascending(nodes)
-  claim match result {
-    some(at) => 0 <= at < nodes.size and nodes[at] == node
-    none => not nodes.has(node)
-  }
-
-  at = nodes.partition_point(each => each < node)
-  if at < nodes.size and nodes[at] == node { at } else { none }
 }
 
 fn sort_distinct(edit nodes: List<Int>) {

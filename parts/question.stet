@@ -65,22 +65,10 @@ fn check_lists(node_count: Size, required: [Int], barred: [Int]) fails Refusal {
       and every other in required { not barred.has(other) or node <= other }
   }
 
-  if (required + barred).filter(each => not 0 <= each < node_count).min() is some(node) {
-    fail :no_such_node(node)
-  }
+  if smallest_unknown(node_count, required + barred) is some(node) { fail :no_such_node(node) }
 
   is_barred = marks(node_count, barred)
   if required.filter(each => is_barred[each]).min() is some(node) {
     fail :required_and_barred(node)
   }
-}
-
-// Which nodes are in the list.
-fn marks(node_count: Size, nodes: [Int]) -> List<Bool> {
-  claim result.size == node_count and every node in nodes { 0 <= node < node_count }
-  claim every node in 0..node_count { result[node] == nodes.has(node) }
-
-  var is_listed = List.filled(node_count, false)
-  for node in nodes { is_listed[node] = true }
-  is_listed
 }
