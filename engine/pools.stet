@@ -13,14 +13,35 @@ fn Puzzle.nearby(self, node: Int, pool: [Int]) -> [Int] {
   if @rivals[node].size < pool.size { @rivals[node] } else { pool }
 }
 
-fn Puzzle.most_clashing(self, pool: [Int]) -> Int {
-  claim pool.has(result)
+// The first node that clashes with the most others in the pool, and how many those are.
+fn Puzzle.most_clashing(self, pool: [Int]) -> (Int, Int) {
+  claim pool.has(result.0)
 
   is_in_pool = marks(@weights.size, pool)
-  pool.max_by(a => {
-    (rivals, row) = (@rivals[a], @clashes[a])
-    if rivals.size < pool.size { rivals.count(b => is_in_pool[b]) } else { pool.count(b => row[b]) }
-  }) else panic("the pool has a node")
+  var found = pool[0], most = 0
+  for node in pool {
+    (listed, row) = (@rivals[node], @clashes[node])
+    count = if listed.size < pool.size {
+      listed.count(other => is_in_pool[other])
+    } else {
+      pool.count(other => row[other])
+    }
+
+    if count > most { (found, most) = (node, count) }
+  }
+
+  (found, most)
+}
+
+// What's left of the pool if the pivot is taken, and what's left if it's skipped.
+fn Puzzle.divide_at(self, pool: [Int], pivot: Int) -> (List<Int>, List<Int>) {
+  proved require @is_valid(), @is_pool(pool), pool.has(pivot)
+  claim @is_covered(pool, [pivot] + result.0, result.1)
+  claim @are_apart([pivot], result.0) and @is_pool(result.1)
+
+  others = pool.filter(node => node != pivot)
+  partners = others.filter(node => not @clashes[pivot][node])
+  (partners, others)
 }
 
 // Divides a pool in two with no clash between them, the smaller first. One side is the nodes that a

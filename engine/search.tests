@@ -39,7 +39,7 @@ test "the search agrees with trying every set" (seed: u32) {
 test "a pool's heaviest set is found exactly if it reaches the floor, whatever was asked before" (
   seed: u32,
 ) {
-  var rng = random.new(seed), memo = Memo()
+  var rng = random.new(seed), memo = Memo {}
   puzzle = random_puzzle(edit rng)
   pool = List.filled_by(puzzle.weights.size, node => node).filter(_ => rng.below(5) > 0)
   best = plain_best(puzzle, pool)

@@ -35,10 +35,6 @@ spec fn Puzzle.settles(self, pool: [Int], floor: Int, found: Selection?) -> Bool
   }
 }
 
-spec fn Puzzle.is_true(self, memo: Memo) -> Bool {
-  every pool, finding in memo { @settles(pool, finding.floor, finding.best) }
-}
-
 // Each set that the pool allows is within one of the two smaller pools.
 spec fn Puzzle.is_covered(self, pool: [Int], these: [Int], those: [Int]) -> Bool {
   opaque

@@ -4,10 +4,13 @@
 part of search
 
 fn Puzzle.break_ties(self, pool: [Int], heaviest: Selection, edit memo: Memo) -> Selection {
-  proved require @is_valid(), @is_pool(pool), @is_true(memo), @is_heaviest(pool, heaviest)
+  proved require @is_valid(),
+    @is_pool(pool),
+    memo.is_right_about(self),
+    @is_heaviest(pool, heaviest)
   decreases (pool.size, 1)
   claim terminates
-  claim @is_best(pool, result) and @is_true(memo)
+  claim @is_best(pool, result) and memo.is_right_about(self)
 
   if pool.size <= 1 {
     proof all_is_best(self, pool)
@@ -23,9 +26,7 @@ fn Puzzle.break_ties(self, pool: [Int], heaviest: Selection, edit memo: Memo) ->
   }
 
   first = pool.min() else panic("the pool has a node")
-  others = pool.filter(node => node != first)
-  partners = others.filter(node => not @clashes[first][node])
-  prove @is_covered(pool, [first] + partners, others)
+  (partners, others) = @divide_at(pool, first)
   with_first: Selection? = if heaviest.nodes.has(first) {
     copy heaviest
   } else {
@@ -45,11 +46,11 @@ fn Puzzle.break_ties_apart(
   heaviest: Selection,
   edit memo: Memo,
 ) -> Selection {
-  proved require @is_valid(), @is_true(memo), @are_apart(these, those)
+  proved require @is_valid(), memo.is_right_about(self), @are_apart(these, those)
   proved require @is_heaviest(these + those, heaviest)
   proved require these.size == 1 or (these.size > 0 and those.size > 0)
   decreases (max(these.size + those.size, 2), 0)
-  claim @is_best(these + those, result) and @is_true(memo)
+  claim @is_best(these + those, result) and memo.is_right_about(self)
 
   is_near = marks(@weights.size, these)
   near = Selection.of(heaviest.nodes.filter(node => is_near[node]), @weights)

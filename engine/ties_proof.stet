@@ -22,6 +22,7 @@ proof fn sides_are_heaviest(
     if puzzle.allows(these, rival) { total_of(rival, weights) <= total_of(near, weights) }
   } by {
     sets_are_joined(puzzle, these, those, rival, far)
+    unfold puzzle.is_below(these + those, whole.total + 1)
   }
 
   prove every rival: List<Int> {
@@ -69,6 +70,11 @@ proof fn smallest_is_taken(
     puzzle.is_below(pool, heaviest.total + 1)
   require puzzle.is_unbeaten([first] + partners, winner)
   claim puzzle.is_unbeaten(pool, winner)
+
+  prove puzzle.allows([first] + partners, winner)
+  prove puzzle.allows(pool, winner) by {
+    unfold puzzle.is_covered(pool, [first] + partners, others)
+  }
 
   prove winner.has(first) by {
     if not winner.has(first) { sets_are_joined(puzzle, [first], partners, [first], winner) }
