@@ -12,7 +12,7 @@ fn Puzzle.solve_timetable(self, pool: [Int]) -> Selection? {
   claim if result is some(best) { @is_heaviest(pool, best) }
 
   if pool.size < least_timetable { return none }
-  found = try Timetable.of(pool, marks(@weights.size, pool), @rivals)
+  found = try Timetable.of(pool, marks(@weights.size, pool), @clash_lists)
   plan = found.plan(@weights)
   best = @first_fit(pool, plan.nodes)
   if @falls_short(pool, best.total + 1, plan.prices) { best } else { none }
@@ -35,7 +35,7 @@ fn Puzzle.first_fit(self, pool: [Int], candidates: [Int]) -> Selection {
     if not is_free[node] { continue }
     nodes.push(node)
     is_free[node] = false
-    row = @clashes[node]
+    row = @clash_table[node]
     nearby = @nearby(node, pool)
     spec was_free = is_free
     for at, other in nearby {
@@ -57,7 +57,7 @@ fn Puzzle.first_fit(self, pool: [Int], candidates: [Int]) -> Selection {
 // weighs more than the sum of the payments. Any prices that it's given are paid first.
 fn Puzzle.falls_short(self, pool: [Int], floor: Int, prices: [Price] = []) -> Bool {
   proved require @is_valid(), @is_pool(pool)
-  claim if result { @is_below(pool, floor) }
+  claim if result { @is_lighter_than(pool, floor) }
 
   var unpaid = List.filled(@weights.size, 0), paid = 0, scratch = List<Int>()
   for node in pool { unpaid[node] = @weights[node] }
@@ -99,10 +99,11 @@ fn Puzzle.pay_group(
   }
 
   others.clear()
-  row = @clashes[first]
+  row = @clash_table[first]
   unpaid[first] = max(unpaid[first] - payment, 0)
   for node in candidates {
-    if ((unpaid[node] > 0) & row[node]) and others.all(other => @clashes[other][node]) {
+    // The cheap tests are joined by `&`, since `and` would add a branch that's hard to predict.
+    if ((unpaid[node] > 0) & row[node]) and others.all(other => @clash_table[other][node]) {
       others.push(node)
       unpaid[node] = max(unpaid[node] - payment, 0)
     }

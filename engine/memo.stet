@@ -42,7 +42,7 @@ fn Finding.reaching(take self, floor: Int) -> Selection? {
 spec fn Finding.is_right_about(self, pool: [Int], puzzle: Puzzle) -> Bool {
   match self {
     :heaviest(best) => puzzle.is_heaviest(pool, best)
-    :short_of(floor) => puzzle.is_below(pool, floor)
+    :short_of(floor) => puzzle.is_lighter_than(pool, floor)
   }
 }
 

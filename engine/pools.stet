@@ -2,7 +2,7 @@
 
 part of search
 
-// Where to look for a node's rivals in a pool. Going through the whole pool for each node would
+// Where to look for a node's clashes in a pool. Going through the whole pool for each node would
 // make a long, sparse one take quadratic time.
 fn Puzzle.nearby(self, node: Int, pool: [Int]) -> [Int] {
   proved require @is_valid()
@@ -10,7 +10,7 @@ fn Puzzle.nearby(self, node: Int, pool: [Int]) -> [Int] {
     not @clash(node, other) or other >= @weights.size or result.has(other)
   }
 
-  if @rivals[node].size < pool.size { @rivals[node] } else { pool }
+  if @clash_lists[node].size < pool.size { @clash_lists[node] } else { pool }
 }
 
 // The first node that clashes with the most others in the pool, and how many those are.
@@ -20,7 +20,7 @@ fn Puzzle.most_clashing(self, pool: [Int]) -> (Int, Int) {
   is_in_pool = marks(@weights.size, pool)
   var found = pool[0], most = 0
   for node in pool {
-    (listed, row) = (@rivals[node], @clashes[node])
+    (listed, row) = (@clash_lists[node], @clash_table[node])
     count = if listed.size < pool.size {
       listed.count(other => is_in_pool[other])
     } else {
@@ -40,7 +40,7 @@ fn Puzzle.divide_at(self, pool: [Int], pivot: Int) -> (List<Int>, List<Int>) {
   claim @are_apart([pivot], result.0) and @is_pool(result.1)
 
   others = pool.filter(node => node != pivot)
-  partners = others.filter(node => not @clashes[pivot][node])
+  partners = others.filter(node => not @clash_table[pivot][node])
   (partners, others)
 }
 
@@ -62,7 +62,7 @@ fn Puzzle.split(self, pool: [Int]) -> (List<Int>, List<Int>) {
     decreases is_left.count(mark => mark) + pending.size
 
     if found == pool.size { return ([], pool) }
-    row = @clashes[reached]
+    row = @clash_table[reached]
     nearby = @nearby(reached, pool)
     spec (was_left, was_pending) = (is_left, pending)
     for at, node in nearby {
@@ -75,6 +75,7 @@ fn Puzzle.split(self, pool: [Int]) -> (List<Int>, List<Int>) {
       invariant is_left.count(mark => mark) + pending.size
         == was_left.count(mark => mark) + was_pending.size
 
+      // This is `&` for speed, since `and` would add a branch that the processor can't predict.
       if is_left[node] & row[node] {
         is_left[node] = false
         pending.push(node)

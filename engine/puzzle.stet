@@ -2,26 +2,31 @@
 
 part of search
 
-// Each weight is above zero. The table is symmetric, and no node clashes with itself. A node's
-// rivals are those that it clashes with, in ascending order.
-pub data Puzzle { weights: List<Int>, clashes: List<List<Bool>>, rivals: List<List<Int>> }
+// Each weight is above zero. A clash goes both ways, and no node clashes with itself.
+//
+// The clashes are kept twice, for speed. The table says at once whether two nodes clash. The lists
+// give those that a node clashes with, in ascending order, so a sparse pool needn't read whole
+// rows.
+pub data Puzzle { weights: List<Int>, clash_table: List<List<Bool>>, clash_lists: List<List<Int>> }
 
-pub fn Puzzle.new(take weights: List<Int>, take clashes: List<List<Bool>>) -> Puzzle {
-  claim result.weights == weights and result.clashes == clashes and result.lists_rivals()
+pub fn Puzzle.new(take weights: List<Int>, take clash_table: List<List<Bool>>) -> Puzzle {
+  claim result.weights == weights
+    and result.clash_table == clash_table
+    and result.lists_each_clash()
 
   nodes = List.filled_by(weights.size, node => node)
-  rivals = clashes.map(row => nodes.filter(node => row[node]))
-  Puzzle { weights, clashes, rivals }
+  clash_lists = clash_table.map(row => nodes.filter(node => row[node]))
+  Puzzle { weights, clash_table, clash_lists }
 }
 
 pub spec fn Puzzle.clash(self, a: Int, b: Int) -> Bool {
-  0 <= a < @clashes.size and 0 <= b < @clashes[a].size and @clashes[a][b]
+  0 <= a < @clash_table.size and 0 <= b < @clash_table[a].size and @clash_table[a][b]
 }
 
-pub spec fn Puzzle.lists_rivals(self) -> Bool {
-  @rivals.size == @clashes.size and every a, rivals in @rivals {
+pub spec fn Puzzle.lists_each_clash(self) -> Bool {
+  @clash_lists.size == @clash_table.size and every a, listed in @clash_lists {
     every b in 0..@weights.size {
-      if @clash(a, b) { rivals.has(b) }
+      if @clash(a, b) { listed.has(b) }
     }
   }
 }
@@ -29,7 +34,7 @@ pub spec fn Puzzle.lists_rivals(self) -> Bool {
 pub spec fn Puzzle.is_valid(self) -> Bool {
   opaque
 
-  @lists_rivals() and (every weight in @weights { weight > 0 }) and every a: Int {
+  @lists_each_clash() and (every weight in @weights { weight > 0 }) and every a: Int {
     every b: Int {
       if @clash(a, b) { a != b and @clash(b, a) }
     }

@@ -15,7 +15,7 @@ fn puzzle_of(weights: [Int], clash: fn(Int, Int) -> Bool) -> Puzzle {
 // Tries every set with no clash. Those with a smaller node come first, and so they win ties.
 fn plain_best(puzzle: Puzzle, pool: [Int]) -> Selection {
   first = pool.first() else return Selection {}
-  others = plain_best(puzzle, pool[1..].filter(node => not puzzle.clashes[first][node]))
+  others = plain_best(puzzle, pool[1..].filter(node => not puzzle.clash_table[first][node]))
   total = puzzle.weights[first] + others.total
   skipped = plain_best(puzzle, pool[1..])
   if total >= skipped.total { Selection { nodes: [first] + others.nodes, total } } else { skipped }

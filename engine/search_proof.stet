@@ -13,7 +13,7 @@ spec fn Puzzle.are_apart(self, these: [Int], those: [Int]) -> Bool {
   }
 }
 
-spec fn Puzzle.is_below(self, pool: [Int], floor: Int) -> Bool {
+spec fn Puzzle.is_lighter_than(self, pool: [Int], floor: Int) -> Bool {
   opaque
 
   every set: List<Int> {
@@ -24,14 +24,14 @@ spec fn Puzzle.is_below(self, pool: [Int], floor: Int) -> Bool {
 spec fn Puzzle.is_heaviest(self, pool: [Int], set: Selection) -> Bool {
   set.total == total_of(set.nodes, @weights)
     and @allows(pool, set.nodes)
-    and @is_below(pool, set.total + 1)
+    and @is_lighter_than(pool, set.total + 1)
 }
 
 // What `search` has to return.
 spec fn Puzzle.settles(self, pool: [Int], floor: Int, found: Selection?) -> Bool {
   match found {
     some(best) => @is_heaviest(pool, best) and best.total >= floor
-    none => @is_below(pool, floor)
+    none => @is_lighter_than(pool, floor)
   }
 }
 
@@ -98,7 +98,7 @@ proof fn sides_are_joined(
   require puzzle.are_apart(these, those), puzzle.is_heaviest(these, first)
   require puzzle.settles(those, floor - first.total, found)
   claim if found is some(second) { puzzle.allows(these + those, first.nodes + second.nodes) }
-  claim puzzle.is_below(
+  claim puzzle.is_lighter_than(
     these + those,
     if found is some(second) { first.total + second.total + 1 } else { floor },
   )
@@ -147,5 +147,5 @@ proof fn group_is_met_once(
 
 proof fn all_is_paid(puzzle: Puzzle, pool: [Int], paid: Int, unpaid: [Int]) {
   require puzzle.is_paid(pool, paid, unpaid), every node in pool { weight_of(node, unpaid) == 0 }
-  claim puzzle.is_below(pool, paid + 1)
+  claim puzzle.is_lighter_than(pool, paid + 1)
 }

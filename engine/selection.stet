@@ -1,4 +1,5 @@
-// Sets of weighted nodes, and which of two is the better.
+// Sets of weighted nodes, and which of two is the better. In the proofs, a rival is any set that a
+// chosen one is compared with.
 
 // The nodes are in no particular order.
 pub data Selection { nodes: List<Int> = [], total: Int = 0 }

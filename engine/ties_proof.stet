@@ -13,8 +13,10 @@ proof fn sides_are_heaviest(
   require puzzle.are_apart(these, those), puzzle.is_heaviest(these + those, whole)
   require near == whole.nodes.filter(node => these.has(node))
   require far == whole.nodes.filter(node => not these.has(node))
-  claim puzzle.allows(these, near) and puzzle.is_below(these, total_of(near, puzzle.weights) + 1)
-  claim puzzle.allows(those, far) and puzzle.is_below(those, total_of(far, puzzle.weights) + 1)
+  claim puzzle.allows(these, near)
+    and puzzle.is_lighter_than(these, total_of(near, puzzle.weights) + 1)
+  claim puzzle.allows(those, far)
+    and puzzle.is_lighter_than(those, total_of(far, puzzle.weights) + 1)
 
   weights = puzzle.weights
   set_is_divided(puzzle, these, those, whole.nodes, near, far)
@@ -22,7 +24,7 @@ proof fn sides_are_heaviest(
     if puzzle.allows(these, rival) { total_of(rival, weights) <= total_of(near, weights) }
   } by {
     sets_are_joined(puzzle, these, those, rival, far)
-    unfold puzzle.is_below(these + those, whole.total + 1)
+    unfold puzzle.is_lighter_than(these + those, whole.total + 1)
   }
 
   prove every rival: List<Int> {
@@ -67,7 +69,7 @@ proof fn smallest_is_taken(
   require puzzle.is_valid(), puzzle.are_apart([first], partners)
   require puzzle.is_covered(pool, [first] + partners, others), every node in others { first < node }
   require puzzle.is_heaviest([first] + partners, heaviest),
-    puzzle.is_below(pool, heaviest.total + 1)
+    puzzle.is_lighter_than(pool, heaviest.total + 1)
   require puzzle.is_unbeaten([first] + partners, winner)
   claim puzzle.is_unbeaten(pool, winner)
 

@@ -28,20 +28,24 @@ data Booking { node: Int?, exam: Int, room: Int, weight: Int }
 data Move { booking: Booking, vacated: Int?, loss: Int }
 
 // Returns none if the pool isn't a timetable. It has to have two nodes or more, with a chain of
-// clashes between any two. Each node's rivals are in ascending order, and needn't be in the pool.
-pub fn Timetable.of(pool: [Int], is_in_pool: [Bool], rivals: [List<Int>]) -> Timetable? {
+// clashes between any two. Each list of clashes is in ascending order, and may go beyond the pool.
+pub fn Timetable.of(pool: [Int], is_in_pool: [Bool], clash_lists: [List<Int>]) -> Timetable? {
   // Two bookings that clash share an exam, say, and so does any that clashes with both.
-  near = rivals[pool[0]].filter(node => is_in_pool[node])
-  first_exam = [pool[0], near[0]] + near.filter(node => is_among(node, rivals[near[0]]))
+  near = clash_lists[pool[0]].filter(node => is_in_pool[node])
+  first_exam = [pool[0], near[0]] + near.filter(node => is_among(node, clash_lists[near[0]]))
 
-  unknown = List<Int?>.filled(rivals.size, none)
+  unknown = List<Int?>.filled(clash_lists.size, none)
   var timetable = Timetable { exam_of: unknown, room_of: unknown }
   _ = timetable.add(:exam, first_exam)
-  for at in 0..2 * pool.size {
+
+  // Groups are added as the loop goes. Each booking is in just two, so this bound never cuts it
+  // short. It's here for the proof that the search ends.
+  max_groups = 2 * pool.size
+  for at in 0..max_groups {
     if at == timetable.groups.size { break }
     for place in 0..timetable.groups[at].nodes.size {
       node = timetable.groups[at].nodes[place]
-      if not timetable.cross(at, node, rivals[node], is_in_pool) { return none }
+      if not timetable.cross(at, node, clash_lists[node], is_in_pool) { return none }
     }
   }
 
@@ -63,24 +67,27 @@ fn Timetable.add(edit self, side: Side, take nodes: List<Int>) -> Bool {
   true
 }
 
-// A booking clashes with the rest of its group, and its other rivals make up its group on the other
-// side. This adds that group if it's new, and returns false if the rivals don't fit.
-fn Timetable.cross(edit self, at: Int, node: Int, rivals: [Int], is_in_pool: [Bool]) -> Bool {
+// A booking clashes with the rest of its group, and its other clashes make up its group on the far
+// side. This adds that group if it's new, and returns false if the clashes don't fit.
+fn Timetable.cross(edit self, at: Int, node: Int, clashing: [Int], is_in_pool: [Bool]) -> Bool {
   side = @groups[at].side
   own = @group_of(side)
-  if rivals.count(rival => own[rival] == at) != @groups[at].nodes.size - 1 { return false }
+  if clashing.count(other => own[other] == at) != @groups[at].nodes.size - 1 { return false }
 
-  other_side: Side = if side is :exam { :room } else { :exam }
-  other = @group_of(other_side)
-  if other[node] is some(known) {
-    return rivals.all(
-      rival => (not is_in_pool[rival]) | (own[rival] == at) | (other[rival] == known)
+  far_side: Side = if side is :exam { :room } else { :exam }
+  far = @group_of(far_side)
+
+  // These use `|` and `&` for speed, since `or` and `and` would add branches that are hard to
+  // predict.
+  if far[node] is some(known) {
+    return clashing.all(
+      other => (not is_in_pool[other]) | (own[other] == at) | (far[other] == known)
     )
   }
 
-  var across = rivals.filter(rival => is_in_pool[rival] & (own[rival] != at))
+  var across = clashing.filter(other => is_in_pool[other] & (own[other] != at))
   across.push(node)
-  @add(other_side, across)
+  @add(far_side, across)
 }
 
 // This is the Hungarian method. Each room has a price, and each exam holds the booking that's worth
@@ -139,23 +146,31 @@ fn Seating.seat(edit self, exam: Int) {
 
 // The cheapest move into each room, in order of loss, as far as the first room that's free.
 fn Seating.cheapest_moves(self, exam: Int) -> List<Move> {
-  var moves = List<Move>(), is_reached = List.filled(@holders.size, false)
-  var offers =
+  room_count = @holders.size
+  var moves = List<Move>(), is_reached = List.filled(room_count, false)
+  var pending =
     @options[exam].map(booking => Move { booking, vacated: none, loss: -@worth(booking) })
-  for _ in @holders {
+
+  // Each pass reaches a new room, so this bound never cuts the loop short. It's here for the proof
+  // that the search ends.
+  for _ in 0..room_count {
     // A free room wins a tie, or equal weights would send each exam through all the rooms.
-    at = offers.find_min_by(offer => (offer.loss, @holders[offer.booking.room] is not none))
+    at = pending.find_min_by(each => (each.loss, @holders[each.booking.room] is not none))
       else break
-    move = offers[at]
+    move = pending[at]
     room = move.booking.room
     moves.push(move)
     is_reached[room] = true
     held = @holders[room] else break
     for booking in @options[held.exam] {
-      offers.push(Move { booking, vacated: room, loss: move.loss + @worth(held) - @worth(booking) })
+      pending.push(Move {
+        booking,
+        vacated: room,
+        loss: move.loss + @worth(held) - @worth(booking),
+      })
     }
 
-    offers.retain(offer => not is_reached[offer.booking.room])
+    pending.retain(each => not is_reached[each.booking.room])
   }
 
   moves

@@ -3,8 +3,8 @@ import ../test/booking { all_bookings, random_bookings }
 
 fn timetable_of(node_count: Size, clash: fn(Int, Int) -> Bool) -> Timetable? {
   nodes = List.filled_by(node_count, node => node)
-  rivals = nodes.map(a => nodes.filter(b => a != b and clash(a, b)))
-  Timetable.of(nodes, nodes.map(_ => true), rivals)
+  clash_lists = nodes.map(a => nodes.filter(b => a != b and clash(a, b)))
+  Timetable.of(nodes, nodes.map(_ => true), clash_lists)
 }
 
 // A chain of clashes joins any two of them, as `Timetable.of` needs.

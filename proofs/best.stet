@@ -463,9 +463,9 @@ proof fn offers_are_combined(
 proof fn puzzle_is_faithful(level: Level, ranking: [Int], together: Together, puzzle: Puzzle) {
   require every at in ranking { 0 <= at < level.children.size }
   require puzzle.weights.size == ranking.size, every weight in puzzle.weights { weight > 0 }
-  require puzzle.lists_rivals()
-  require puzzle.clashes.size == ranking.size,
-    every a, row in puzzle.clashes {
+  require puzzle.lists_each_clash()
+  require puzzle.clash_table.size == ranking.size,
+    every a, row in puzzle.clash_table {
       row.size == ranking.size and every b in 0..row.size {
         row[b] == level.quotient.clash(ranking[a], ranking[b], together)
       }
