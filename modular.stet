@@ -8,7 +8,8 @@ part parts/graph, parts/splitter, parts/twins, parts/path, parts/level, parts/tr
 part parts/nested, parts/children, parts/irreducible, parts/whole, parts/renumbering
 part parts/question, parts/open, parts/choose, parts/rules, parts/drop
 part proofs/counting, proofs/whole, proofs/renumbering
-part proofs/clashes, proofs/offers, proofs/best, proofs/choice
+part proofs/choose/terms, proofs/choose/clashes, proofs/choose/picking, proofs/choose/offers
+part proofs/choose/combining, proofs/choose/walk, proofs/choose/choice
 
 import ./engine/nesting { Nesting }
 import ./engine/node_lists { is_among, marks, smallest_unknown }

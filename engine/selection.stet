@@ -44,3 +44,20 @@ pub proof fn ties_are_joined(a: [Int], b: [Int], rival_a: [Int], rival_b: [Int],
   require every node in b { not rival_a.has(node) }
   claim if wins_tie(a, rival_a) and wins_tie(b, rival_b) { wins_tie(a + b, rival) }
 }
+
+// Nodes that weigh nothing or less can be dropped from a set, and the others added, at no loss.
+pub proof fn total_is_at_most(these: [Int], those: [Int], weights: [Int]) {
+  require is_set(these), every node in these { those.has(node) or weight_of(node, weights) <= 0 }
+  require is_set(those), every node in those { these.has(node) or weight_of(node, weights) >= 0 }
+  decreases these.size
+  claim total_of(these, weights) <= total_of(those, weights)
+
+  if these.last() is some(last) {
+    rest = these[..these.size - 1]
+    if those.find(last) is some(at) {
+      total_is_at_most(rest, those.without(at), weights)
+    } else {
+      total_is_at_most(rest, those, weights)
+    }
+  }
+}

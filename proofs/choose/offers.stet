@@ -1,15 +1,9 @@
 // Proves that the best pick among some offers gives the best set of their nodes. This is only about
-// weights and ties, and proofs/best.stet applies it to a level.
+// weights and ties, and combining.stet applies it to a level.
 //
 // Each node has a home, which is the place in the ranking of the child that it's in.
 
 part of modular
-
-spec fn starts_before(these: [Int], those: [Int]) -> Bool {
-  any this in these {
-    every that in those { this < that }
-  }
-}
 
 spec fn gathered(places: [Int], sets: [List<Int>]) -> List<Int> {
   places.flat_map(place => sets.get(place) else [])

@@ -60,7 +60,7 @@ proof fn completed_set_is_no_worse(
   prove is_no_worse(best.nodes, open, weights)
   prove every node in question.required { closed.has(node) }
   prove every node in closed { question.required.has(node) or weight_of(node, weights) <= 0 }
-  total_is_at_most(best.nodes + closed, set, weights)
+  selection.total_is_at_most(best.nodes + closed, set, weights)
   if wins_tie(best.nodes, open) and question.is_lean(rival) {
     prove every node in rival { open.has(node) or set.has(node) }
     prove every node in best.nodes { open.has(node) or not rival.has(node) }

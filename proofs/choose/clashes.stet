@@ -82,11 +82,6 @@ proof fn clashes_are_real(tree: Tree, together: Together) {
   }
 }
 
-spec fn Question.has_open_nodes(self, is_open: [Bool]) -> Bool {
-  is_open.size == @graph.node_count()
-    and every node in 0..is_open.size { is_open[node] == @is_open(node) }
-}
-
 proof fn widths_are_real(tree: Tree, question: Question, is_open: [Bool]) {
   require question.has_open_nodes(is_open)
   claim every level in tree.levels {
