@@ -47,32 +47,14 @@ pub fn Tree.choose(
   check_weights(@node_count(), weights)
   check_lists(@node_count(), required, barred)
   is_open = @open_nodes(weights, together, required, barred)
-  prove every graph: Graph {
-    if @is_tree_of(graph) {
-      every level in @levels {
-        @marked_width(level, is_open)
-          == Question { graph, weights, together, required, barred, limit }.width_of(level, self)
-      }
-    }
-  } by {
-    widths_are_real(self, Question { graph, weights, together, required, barred, limit }, is_open)
-  }
-
+  proof widths_are_real(self, is_open)
   @check_widths(is_open, max(limit, 0))
 
   best = @best_among(is_open, weights, together)
   spec found = best
   var nodes = best.nodes + required
   sort_distinct(edit nodes)
-  prove every graph: Graph {
-    if @is_tree_of(graph) {
-      Question { graph, weights, together, required, barred, limit }.is_answered_by(nodes)
-    }
-  } by {
-    question = Question { graph, weights, together, required, barred, limit }
-    completed_set_is_best(question, self, nodes, found)
-  }
-
+  proof choice_is_best(self, nodes, found)
   Choice { total: nodes.sum(node => weights[node]), nodes }
 }
 

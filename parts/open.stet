@@ -16,14 +16,11 @@ fn Tree.open_nodes(
     fails :not_together(a, b) and required.has(a) and required.has(b)
   }
 
-  claim if succeeds {
-    every graph: Graph {
-      if @is_tree_of(graph) {
-        graph.goes_together(required, together)
-          and Question { graph, weights, together, required, barred, limit: 0 }.has_open_nodes(
-            result
-          )
-      }
+  claim every question: Question {
+    if succeeds
+        and @is_tree_of(question.graph)
+        and question.asks(weights, together, required, barred) {
+      question.graph.goes_together(required, together) and question.has_open_nodes(result)
     }
   }
 

@@ -79,3 +79,12 @@ proof fn completed_set_is_best(question: Question, tree: Tree, set: [Int], best:
     completed_set_is_no_worse(question, tree, set, best, rival)
   }
 }
+
+// `choose` doesn't have the graph, so it needs that lemma for every question.
+proof fn choice_is_best(tree: Tree, set: [Int], best: Selection) {
+  claim every question: Question {
+    if question.is_completed(set, best, tree) { question.is_answered_by(set) }
+  } by {
+    completed_set_is_best(question, tree, set, best)
+  }
+}

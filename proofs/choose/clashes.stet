@@ -82,10 +82,13 @@ proof fn clashes_are_real(tree: Tree, together: Together) {
   }
 }
 
-proof fn widths_are_real(tree: Tree, question: Question, is_open: [Bool]) {
-  require question.has_open_nodes(is_open)
-  claim every level in tree.levels {
-    tree.marked_width(level, is_open) == question.width_of(level, tree)
+proof fn widths_are_real(tree: Tree, is_open: [Bool]) {
+  claim every question: Question {
+    if question.has_open_nodes(is_open) {
+      every level in tree.levels {
+        tree.marked_width(level, is_open) == question.width_of(level, tree)
+      }
+    }
   }
 }
 

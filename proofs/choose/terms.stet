@@ -8,6 +8,17 @@
 
 part of modular
 
+// The question has these arguments, and any graph and limit.
+spec fn Question.asks(
+  self,
+  weights: [Int],
+  together: Together,
+  required: [Int],
+  barred: [Int],
+) -> Bool {
+  @weights == weights and @together == together and @required == required and @barred == barred
+}
+
 spec fn Question.has_open_nodes(self, is_open: [Bool]) -> Bool {
   is_open.size == @graph.node_count()
     and every node in 0..is_open.size { is_open[node] == @is_open(node) }
