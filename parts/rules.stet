@@ -12,7 +12,8 @@ pub spec data Question {
   limit: Int,
 }
 
-// This is true of whatever `decompose` returns for the graph.
+// The levels nest, are numbered breadth first, and give exactly the graph's edges. That's all that
+// `choose` needs, and it's true of whatever `decompose` returns for the graph.
 pub spec fn Tree.is_tree_of(self, graph: Graph) -> Bool {
   opaque
 

@@ -23,7 +23,11 @@ pub fn decompose(graph: Graph) -> Tree {
   claim result.expand() == graph
   claim result.describes(graph)
   claim result.is_nested() and result.is_breadth_first()
+
+  // This sums up the last two claims, in the form that `choose` asks for. It's opaque, so both
+  // forms are given, and a caller's proof needn't look inside it to get from one to the other.
   claim result.is_tree_of(graph)
+
   claim result.is_whole(graph) and result.shows_all_modules(graph)
   claim every level in result.levels { result.relates_children(level, graph) }
   claim every level in result.levels { result.is_represented(level) and result.spreads_path(level) }

@@ -3,7 +3,9 @@
 
 part of modular
 
-spec fn Tree.decomposes(self, graph: Graph) -> Bool {
+// It's like `is_tree_of`, but asks that the hierarchy is whole, and not how the levels are
+// numbered.
+spec fn Tree.is_whole_tree_of(self, graph: Graph) -> Bool {
   @is_nested() and @describes(graph) and @is_whole(graph)
 }
 
@@ -84,7 +86,9 @@ proof fn finds_counterpart(
   back: [Int],
   index: Int,
 ) {
-  require is_renumbered(this, that, numbers, back), these.decomposes(this), those.decomposes(that)
+  require is_renumbered(this, that, numbers, back),
+    these.is_whole_tree_of(this),
+    those.is_whole_tree_of(that)
   require 0 <= index < these.levels.size
 
   at = these.counterpart(index, those, numbers)
@@ -144,7 +148,9 @@ proof fn separation_is_carried(
   a: Int,
   b: Int,
 ) {
-  require is_renumbered(this, that, numbers, back), these.decomposes(this), those.decomposes(that)
+  require is_renumbered(this, that, numbers, back),
+    these.is_whole_tree_of(this),
+    those.is_whole_tree_of(that)
   require 0 <= at < those.levels.size, these.has_same_members(index, those, at, numbers)
   require 0 <= a < numbers.size, 0 <= b < numbers.size, these.separates(index, a, b)
   claim those.separates(at, numbers[a], numbers[b])
@@ -174,7 +180,9 @@ proof fn mark_is_carried(
   index: Int,
   at: Int,
 ) {
-  require is_renumbered(this, that, numbers, back), these.decomposes(this), those.decomposes(that)
+  require is_renumbered(this, that, numbers, back),
+    these.is_whole_tree_of(this),
+    those.is_whole_tree_of(that)
   require 0 <= index < these.levels.size, 0 <= at < those.levels.size
   require those.has_same_children(at, these, index, back)
 
@@ -204,7 +212,9 @@ proof fn levels_are_matched(
   numbers: [Int],
   back: [Int],
 ) {
-  require is_renumbered(this, that, numbers, back), these.decomposes(this), those.decomposes(that)
+  require is_renumbered(this, that, numbers, back),
+    these.is_whole_tree_of(this),
+    those.is_whole_tree_of(that)
   claim these.is_matched_in(those, numbers)
 
   prove every index, level in these.levels {

@@ -5,8 +5,9 @@
 
 part of modular
 
-// What `decompose` checks of the tree. That each irreducible level really is, is a claim on Level.
-spec fn Tree.is_checked(self, graph: Graph) -> Bool {
+// What this proof starts from. It's like `is_tree_of`, but asks that the marks alternate, and not
+// how the levels are numbered. That each irreducible level really is, is a claim on Level.
+spec fn Tree.is_alternating_tree_of(self, graph: Graph) -> Bool {
   opaque
 
   @is_nested() and @describes(graph) and @alternates()
@@ -24,7 +25,7 @@ spec fn Tree.children_met(self, level: Level, members: [Int]) -> List<Int> {
 }
 
 proof fn level_facts(tree: Tree, graph: Graph, index: Int) {
-  require tree.is_checked(graph), 0 <= index < tree.levels.size
+  require tree.is_alternating_tree_of(graph), 0 <= index < tree.levels.size
 
   level = tree.levels[index]
   claim tree.is_divided(index) and tree.relates_children(level, graph)
@@ -89,7 +90,7 @@ proof fn module_meets_all_children(
   a: Int,
   b: Int,
 ) {
-  require tree.is_checked(graph), graph.is_module(members), tree.separates(index, a, b)
+  require tree.is_alternating_tree_of(graph), graph.is_module(members), tree.separates(index, a, b)
   require members.has(a), members.has(b), tree.levels[index].kind is :irreducible(_)
 
   level = tree.levels[index]
@@ -121,7 +122,9 @@ proof fn cut_level_is_even(
   left_out: Int,
   beyond: Int,
 ) {
-  require tree.is_checked(graph), graph.is_module(members), 0 <= index < tree.levels.size
+  require tree.is_alternating_tree_of(graph),
+    graph.is_module(members),
+    0 <= index < tree.levels.size
   require members.has(common), tree.holds(:level(index), common)
   require not members.has(left_out), tree.holds(:level(index), left_out)
   require members.has(beyond),
@@ -207,7 +210,7 @@ proof fn child_is_taken_in(
   b: Int,
   node: Int,
 ) {
-  require tree.is_checked(graph), graph.is_module(members), tree.separates(index, a, b)
+  require tree.is_alternating_tree_of(graph), graph.is_module(members), tree.separates(index, a, b)
   require members.has(a), members.has(b)
 
   level = tree.levels[index]
@@ -255,7 +258,9 @@ proof fn level_is_not_cut(
   left_out: Int,
   beyond: Int,
 ) {
-  require tree.is_checked(graph), graph.is_module(members), 0 <= index < tree.levels.size
+  require tree.is_alternating_tree_of(graph),
+    graph.is_module(members),
+    0 <= index < tree.levels.size
   require members.has(common),
     tree.holds(:level(index), common),
     tree.holds(:level(index), left_out)
@@ -276,7 +281,7 @@ proof fn level_is_not_cut(
 }
 
 proof fn level_is_strong(tree: Tree, graph: Graph, index: Int, members: List<Int>) {
-  require tree.is_checked(graph),
+  require tree.is_alternating_tree_of(graph),
     0 <= index < tree.levels.size,
     tree.is_exactly(:level(index), members)
   claim graph.is_module(members) and graph.is_strong(members)
@@ -309,7 +314,7 @@ proof fn level_is_strong(tree: Tree, graph: Graph, index: Int, members: List<Int
 }
 
 proof fn union_is_module(tree: Tree, graph: Graph, index: Int, members: List<Int>) {
-  require tree.is_checked(graph), tree.is_union_of_children(index, members)
+  require tree.is_alternating_tree_of(graph), tree.is_union_of_children(index, members)
   require tree.levels[index].kind is not :irreducible(_)
   claim graph.is_module(members)
 
@@ -353,7 +358,7 @@ spec fn Tree.far_member(self, members: [Int]) -> Int {
 }
 
 proof fn finds_level_around(tree: Tree, graph: Graph, members: List<Int>) {
-  require tree.is_checked(graph), graph.is_group(members)
+  require tree.is_alternating_tree_of(graph), graph.is_group(members)
 
   index = tree.level_around(members)
   claim 0 <= index < tree.levels.size and tree.surrounds(index, members)
@@ -369,7 +374,7 @@ proof fn finds_level_around(tree: Tree, graph: Graph, members: List<Int>) {
 }
 
 proof fn module_is_shown(tree: Tree, graph: Graph, members: List<Int>) {
-  require tree.is_checked(graph), graph.is_group(members), graph.is_module(members)
+  require tree.is_alternating_tree_of(graph), graph.is_group(members), graph.is_module(members)
 
   index = tree.level_around(members)
   claim 0 <= index < tree.levels.size and tree.is_union_of_children(index, members)
@@ -426,7 +431,7 @@ proof fn two_children_are_a_union(tree: Tree, index: Int, i: Int, j: Int) {
 
 // If it left out a child, that child and one of its own would be a module that cuts across it.
 proof fn strong_module_is_level(tree: Tree, graph: Graph, members: List<Int>) {
-  require tree.is_checked(graph), graph.is_group(members), graph.is_strong(members)
+  require tree.is_alternating_tree_of(graph), graph.is_group(members), graph.is_strong(members)
   claim tree.has_level(members)
 
   finds_level_around(tree, graph, members)
