@@ -33,7 +33,8 @@ fn Puzzle.most_clashing(self, pool: [Int]) -> (Int, Int) {
   (found, most)
 }
 
-// What's left of the pool if the pivot is taken, and what's left if it's skipped.
+// Returns the pivot's partners, which are left if it's taken, and all the others, which are left if
+// it's skipped.
 fn Puzzle.divide_at(self, pool: [Int], pivot: Int) -> (List<Int>, List<Int>) {
   proved require @is_valid(), @is_pool(pool), pool.has(pivot)
   claim @is_covered(pool, [pivot] + result.0, result.1)

@@ -24,6 +24,8 @@ proof fn sides_are_heaviest(
     if puzzle.allows(these, rival) { total_of(rival, weights) <= total_of(near, weights) }
   } by {
     sets_are_joined(puzzle, these, those, rival, far)
+
+    // Joined with the far side, a heavier rival would outweigh the whole.
     unfold puzzle.is_lighter_than(these + those, whole.total + 1)
   }
 
@@ -73,6 +75,7 @@ proof fn smallest_is_taken(
   require puzzle.is_unbeaten([first] + partners, winner)
   claim puzzle.is_unbeaten(pool, winner)
 
+  // The winner is a set from the smaller pool, and so from the whole one.
   prove puzzle.allows([first] + partners, winner)
   prove puzzle.allows(pool, winner) by {
     unfold puzzle.is_covered(pool, [first] + partners, others)

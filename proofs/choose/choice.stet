@@ -48,6 +48,8 @@ proof fn completed_set_is_no_worse(
   completed_set_is_allowed(question, tree, set, best)
   open = rival.filter(node => question.is_open(node))
   closed = rival.filter(node => not question.is_open(node))
+
+  // The best set matches the rival's open nodes, and the required nodes match the rest.
   filter_sum(rival, node => question.is_open(node), node => weight_of(node, weights))
   prove total_of(rival, weights) == total_of(open, weights) + total_of(closed, weights)
   prove tree.has_true_root() and tree.node_count() == weights.size

@@ -68,6 +68,7 @@ proof fn heaviest_is_best_pick(
   prove every rival: List<Int> {
     if level.admits(rival, ranking, together) { is_no_worse(one.nodes, rival, totals) }
   } by {
+    // The children all clash, so a rival has at most one.
     prove rival.is_empty() or rival == [rival[0]]
   }
 }

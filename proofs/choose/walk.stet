@@ -30,6 +30,7 @@ proof fn offers_are_best(
   claim every later in index + 1..after.size {
     if tree.is_awaited(later, index) { question.is_best_in(after[later], :level(later), tree) }
   } by {
+    // That numbering gives each level just one parent, so this one took no other's child.
     prove tree.is_breadth_first()
     prove not level.children.has(:level(later))
   }
