@@ -1,4 +1,4 @@
-// The worked drop in README.md: an exam is cancelled, and the sitting is chosen from the rest.
+// Drops an exam that was cancelled, and chooses the sitting from the rest.
 import modular { Graph }
 
 fn main() {

@@ -1,6 +1,6 @@
 import system { FakeLog, FakeStdout }
 
-test "the worked drop prints what README.md says" {
+test "the demo prints the old numbers, a choice and a problem" {
   var stdout = FakeStdout.new()
   code = with Console = edit stdout, Log = FakeLog.new() { main() }
   expect code == 0

@@ -1,4 +1,4 @@
-// The worked choice in README.md: which exams to hold in one sitting, to examine the most students.
+// Chooses which exams to hold in one sitting, to examine the most students.
 import modular { Graph }
 
 fn main() {

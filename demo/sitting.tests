@@ -1,6 +1,6 @@
 import system { FakeLog, FakeStdout }
 
-test "the worked choice prints what README.md says" {
+test "the demo prints two choices and a refusal" {
   var stdout = FakeStdout.new()
   code = with Console = edit stdout, Log = FakeLog.new() { main() }
   expect code == 0
